@@ -1,0 +1,38 @@
+test "a ticket is read back as it was written" (pages: PageCount, copies: CopyCount) {
+  ticket = Ticket {
+    name: "a-1",
+    pages,
+    copies,
+    layout: each(Layout.all),
+    is_stapled: each(true, false),
+  }
+
+  finish = if ticket.is_stapled { " stapled" } else { "" }
+  expect parse("SUBMIT a-1 {pages} {copies} {ticket.layout.word}{finish}") == :submit(ticket)
+}
+
+test "a ticket that's malformed or out of range is refused" {
+  arguments = each(
+    "",
+    "a 1 1",
+    "a 0 1 booklet",
+    "a 1 0 booklet",
+    "a -1 1 booklet",
+    "a 100001 1 booklet",
+    "a 1 100001 booklet",
+    "a 99999999999999999999 1 booklet",
+    "a 1 1 folded",
+    "a 1 1 booklet glued",
+    "a 1 1 booklet stapled twice",
+    "a=b 1 1 booklet",
+    "{"a".repeat(65)} 1 1 booklet",
+  )
+  expect parse("SUBMIT {arguments}") fails :bad
+}
+
+expect parse("") fails :unknown
+expect parse("submit a 1 1 booklet") fails :unknown
+
+test "no line makes the parser panic" (line: List<u8>) {
+  _ = parse(line) catch _ {}
+}

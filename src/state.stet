@@ -1,0 +1,62 @@
+// The saved spool, and the rules that every change to it has to follow.
+import server/saved_state
+import server/store
+import ./job { Job, Name, Ticket }
+import ./refusal { Refusal }
+
+const max_jobs = 10_000
+
+data JobIndexes { name: store.Index<Text> }
+
+JobIndexes is store.Indexes<Int, Job> {
+  fn add_keys(edit self, _last_sheet: Int, job: Job) { @name.add_unique(job.ticket.name) }
+}
+
+pub type State {
+  // A job's key is its last sheet, so the first row from a sheet's number on is that sheet's job.
+  jobs: store.Table<Int, Job, store.InMemory, JobIndexes> = store.Table(max_rows: max_jobs),
+  pub readonly requested: Size = 0,  // the number of the last sheet of the newest job
+}
+
+pub State is store.Tables
+
+pub const database = saved_state.Database<State>.new()
+
+pub fn State.new() -> State { State {} }
+
+pub State is saved_state.Stored {
+  // This runs after every change, and nothing is saved if a rule is broken.
+  fn rules(before: State, after: State, edit tx: saved_state.Tx) {
+    jobs_follow_on = after.jobs.all_changes(
+      before.jobs,
+      (key, old_job, new_job) => match (old_job, new_job) {
+        (none, some(job)) => job.first_sheet == before.requested + 1
+          and job.last_sheet() == key
+          and key == after.requested
+        else => false
+      },
+    )
+    tx.guard_rule("a job's sheets follow the last job's, and never change", jobs_follow_on)
+  }
+}
+
+// ## Jobs
+
+pub fn State.job_named(self, name: Name) -> Job? {
+  (_, job) = try @jobs.find(it => it.name, name)
+  job
+}
+
+// Queues a job. A repeat of a ticket gets the job that's already there, so it's safe to retry.
+pub fn State.submit(edit self, ticket: Ticket) -> Job {
+  if @job_named(ticket.name) is some(existing) {
+    if existing.ticket != ticket { fail Refusal.exists }
+    return existing
+  }
+
+  if @jobs.size() >= max_jobs { fail Refusal.full }
+  job = Job { ticket, first_sheet: @requested + 1 }
+  @requested = job.last_sheet()
+  @jobs.insert(@requested, job)
+  job
+}
