@@ -26,3 +26,24 @@ pub data Job { ticket: Ticket, first_sheet: SheetNumber }
 pub fn Job.sheets_per_set(self) -> PageCount { @ticket.layout.sheets_for(@ticket.pages) }
 
 pub fn Job.last_sheet(self) -> Int { @first_sheet + @sheets_per_set() * @ticket.copies - 1 }
+
+pub fn Job.has_sheet(self, sheet: Int) -> Bool { @first_sheet <= sheet <= @last_sheet() }
+
+// Where a sheet comes in its job. Both count from 1.
+pub data Position { set: CopyCount, leaf: PageCount }
+
+pub fn Job.position_of(self, sheet: SheetNumber) -> Position {
+  require @has_sheet(sheet)
+
+  // Each copy is whole before the next one begins.
+  claim result.set <= @ticket.copies and result.leaf <= @sheets_per_set()
+  claim sheet == @first_sheet + (result.set - 1) * @sheets_per_set() + (result.leaf - 1)
+
+  earlier = sheet - @first_sheet
+  Position { set: earlier / @sheets_per_set() + 1, leaf: earlier % @sheets_per_set() + 1 }
+}
+
+// The staple goes in when a set's last sheet reaches the tray.
+pub fn Job.staples_after(self, sheet: SheetNumber) -> Bool {
+  @ticket.is_stapled and @position_of(sheet).leaf == @sheets_per_set()
+}

@@ -16,3 +16,86 @@ pub fn Layout.sheets_for(self, pages: PageCount) -> PageCount {
 
   pages.ceil_div(@pages_per_sheet)
 }
+
+// A one-sided sheet has just the face `only`.
+pub type Face = only | front | back
+
+pub fn Layout.faces(self) -> List<Face> {
+  if self is :one_sided { [:only] } else { [:front, :back] }
+}
+
+// Returns the pages on one face, from left to right, with none for a blank. `leaf` counts the
+// sheets of one copy from 1, and a booklet's first is its outermost.
+pub fn Layout.pages_on(self, pages: PageCount, leaf: PageCount, face: Face) -> List<Int?> {
+  require leaf <= @sheets_for(pages)
+  require @faces().has(face)
+
+  // **Reading order.** Wherever a reader finds their nth page, page n is printed, and blanks come
+  // only after the last page.
+  claim every n in 1..@sheets_for(pages) * @pages_per_sheet + 1 {
+    spot = where_reader_looks(self, @sheets_for(pages), n)
+    if spot.leaf == leaf and spot.face == face {
+      spot.slot < result.size
+        and (if n <= pages {
+          result[spot.slot] is some(page) and page == n
+        } else {
+          result[spot.slot] is none
+        })
+    }
+  }
+
+  // No page is printed anywhere else, and nor is one that the job doesn't have.
+  claim every slot, printed in result {
+    if printed is some(page) {
+      spot = where_reader_looks(self, @sheets_for(pages), page)
+      1 <= page <= pages and spot.leaf == leaf and spot.face == face and spot.slot == slot
+    }
+  }
+
+  padded = @sheets_for(pages) * @pages_per_sheet
+  odd = 2 * leaf - 1
+  even = 2 * leaf
+  numbers: List<Int> = match (self, face) {
+    (:one_sided, _) => [leaf]
+    (:two_sided, :back) => [even]
+    (:two_sided, _) => [odd]
+    (:booklet, :back) => [even, padded + 1 - even]
+    (:booklet, _) => [padded + 1 - odd, odd]
+  }
+
+  numbers.map(page => if page <= pages { some(page) } else { none })
+}
+
+// ## How a copy is read
+
+spec data Spot { leaf: Int, face: Face, slot: Int }
+
+// Where someone who leafs through a finished copy finds their nth page. In a booklet they go in
+// to the center fold, a sheet at a time, and then come back out over the other halves.
+spec fn where_reader_looks(layout: Layout, sheets: Int, n: Int) -> Spot {
+  claim if 1 <= n <= sheets * layout.pages_per_sheet {
+    1 <= result.leaf <= sheets and 0 <= result.slot and layout.faces().has(result.face)
+  }
+
+  turns = (n - 1) / 2
+  is_right_hand = n % 2 == 1
+  slot = if is_right_hand { 1 } else { 0 }
+  match layout {
+    :one_sided => Spot { leaf: n, face: :only, slot: 0 }
+    :two_sided => Spot {
+      leaf: turns + 1,
+      face: if is_right_hand { :front } else { :back },
+      slot: 0,
+    }
+    :booklet if turns < sheets => Spot {
+      leaf: turns + 1,
+      face: if is_right_hand { :front } else { :back },
+      slot,
+    }
+    :booklet => Spot {
+      leaf: 2 * sheets - turns,
+      face: if is_right_hand { :back } else { :front },
+      slot,
+    }
+  }
+}

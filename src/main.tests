@@ -24,6 +24,20 @@ test "each job's sheets follow the last job's, and each copy starts on a new she
   })
 }
 
+test "a sheet shows its pages, and whether a staple follows it" {
+  with_server(() => {
+    expect send("ann", "SUBMIT memo 2 1 one-sided") == "OK sheets=1-2"
+    expect send("ann", "SUBMIT zine 7 2 booklet stapled") == "OK sheets=3-6"
+    expect send("ann", "SHEET 2") == "SHEET sheet=2 job=memo copy=1/1 leaf=2/2 only=2"
+    expect send("ann", "SHEET 3")
+      == "SHEET sheet=3 job=zine copy=1/2 leaf=1/2 front=blank,1 back=2,7"
+    expect send("ann", "SHEET 6")
+      == "SHEET sheet=6 job=zine copy=2/2 leaf=2/2 front=6,3 back=4,5 staple"
+    expect send("ann", "SHEET 7") == "ERR missing"
+    expect send("ann", "SHEET 0") == "ERR bad"
+  })
+}
+
 test "a job that's sent again isn't queued twice, even after a power failure" {
   with_server(() => {
     expect send("before", "SUBMIT memo 3 1 one-sided") == "OK sheets=1-3"

@@ -1,9 +1,9 @@
 // Parses a line into a request. README.md lists the commands.
-import ./job { CopyCount, Name, Ticket }
+import ./job { CopyCount, Name, SheetNumber, Ticket }
 import ./layout { Layout, PageCount }
 import ./refusal { Refusal }
 
-pub type Request = submit(Ticket)
+pub type Request = submit(Ticket) | sheet(SheetNumber)
 
 pub fn parse(line: [u8]) -> Request {
   words = (line.utf8() else fail Refusal.unknown).words().list()
@@ -11,6 +11,7 @@ pub fn parse(line: [u8]) -> Request {
   arguments = words[1..]
   request: Request? = match command {
     "SUBMIT" => parse_ticket(arguments).map(ticket => Request.submit(ticket))
+    "SHEET" => parse_one_sheet(arguments).map(sheet => Request.sheet(sheet))
     else => fail Refusal.unknown
   }
 
@@ -32,4 +33,9 @@ fn parse_ticket(arguments: [Str]) -> Ticket? {
     layout: try Layout.all.first_where(each => each.word == layout_word),
     is_stapled,
   }
+}
+
+fn parse_one_sheet(arguments: [Str]) -> SheetNumber? {
+  [word] = arguments else return none
+  SheetNumber.of(try word.parse_digits(10))
 }

@@ -47,6 +47,14 @@ pub fn State.job_named(self, name: Name) -> Job? {
   job
 }
 
+pub fn State.job_of(self, sheet: Int) -> Job? {
+  claim if result is some(job) { job.has_sheet(sheet) }
+
+  var later = @jobs.all().from(sheet)
+  job = (try later.next()).value()
+  if job.has_sheet(sheet) { job } else { none }
+}
+
 // Queues a job. A repeat of a ticket gets the job that's already there, so it's safe to retry.
 pub fn State.submit(edit self, ticket: Ticket) -> Job {
   if @job_named(ticket.name) is some(existing) {

@@ -5,6 +5,7 @@ import server/listener
 import server/rules
 import ./protocol { Request }
 import ./refusal { Refusal }
+import ./replies
 import ./state { database }
 
 const max_line_size = 256
@@ -42,6 +43,7 @@ fn respond(request: Request) -> Text {
       job = database.change(rules.no_caller(), (state, _) => state.submit(ticket))
       "OK sheets={job.first_sheet}-{job.last_sheet()}"
     }
+    :sheet(number) => replies.sheet(database.state(), number)
   }
 }
 

@@ -1,0 +1,27 @@
+// The text of the replies. README.md explains each field.
+import ./job { Job, SheetNumber }
+import ./layout { Face }
+import ./refusal { Refusal }
+import ./state { State }
+
+pub fn sheet(state: State, number: SheetNumber) -> Text {
+  job = state.job_of(number) else fail Refusal.missing
+  faces = job.ticket.layout.faces().map(face => face_field(job, number, face))
+  "SHEET {sheet_fields(job, number)} {faces.join(" ")}{staple_mark(job, number)}"
+}
+
+fn sheet_fields(job: Job, number: SheetNumber) -> Text {
+  position = job.position_of(number)
+  copy_field = "copy={position.set}/{job.ticket.copies}"
+  "sheet={number} job={job.ticket.name} {copy_field} leaf={position.leaf}/{job.sheets_per_set()}"
+}
+
+fn face_field(job: Job, number: SheetNumber, face: Face) -> Text {
+  pages = job.ticket.layout.pages_on(job.ticket.pages, job.position_of(number).leaf, face)
+  words = pages.map(page => if page is some(n) { "{n}" } else { "blank" })
+  "{face.name}={words.join(",")}"
+}
+
+fn staple_mark(job: Job, number: SheetNumber) -> Str {
+  if job.staples_after(number) { " staple" } else { "" }
+}
