@@ -14,6 +14,14 @@ fn send(connection: Str, request: Str) -> Text {
   write_bytes(connection, "{request}\n", 10s).bytes().utf8_lossy().trim_end()
 }
 
+// Plays a conversation, in which "> " begins a request and the lines after it are the reply.
+fn play(connection: Str, conversation: Str) {
+  for exchange in "\n{conversation}".split_text("\n> ").list()[1..] {
+    (request, reply) = exchange.cut('\n')
+    expect (request, some(send(connection, request)[..])) == (request, reply)
+  }
+}
+
 // ## Jobs
 
 test "each job's sheets follow the last job's, and each copy starts on a new sheet" {
@@ -65,6 +73,91 @@ test "a job that can't be saved isn't queued" {
     expect send("ann", "SUBMIT memo 3 1 one-sided") == "ERR down"
     set_disk_fault(:ok)
     expect send("bob", "SUBMIT note 1 1 one-sided") == "OK sheets=1-1"
+  })
+}
+
+// ## Printing
+
+test "the printer takes interleaved sides, across jobs, and no more than it holds" {
+  with_server(
+    () => play(
+      "printer",
+      """
+        > NEXT 1
+        ERR hello
+        > HELLO 3 2
+        STATUS stacked=0 fed=0 requested=0 next=1
+        > NEXT 1
+        IDLE
+        > SUBMIT report 5 1 two-sided stapled
+        OK sheets=1-3
+        > SUBMIT note 1 1 one-sided
+        OK sheets=4-4
+        > NEXT 1
+        SIDE 1 sheet=1 job=report copy=1/1 leaf=1/3 front=1
+        > NEXT 2
+        SIDE 2 sheet=2 job=report copy=1/1 leaf=2/3 front=3
+        > ACK 1
+        ERR unfinished
+        > NEXT 3
+        SIDE 3 sheet=1 job=report copy=1/1 leaf=1/3 back=2
+        > NEXT 4
+        SIDE 4 sheet=3 job=report copy=1/1 leaf=3/3 front=5
+        > NEXT 5
+        SIDE 5 sheet=2 job=report copy=1/1 leaf=2/3 back=4
+        > NEXT 6
+        SIDE 6 sheet=3 job=report copy=1/1 leaf=3/3 back=blank staple
+        > NEXT 7
+        WAIT
+        > ACK 1
+        OK
+        > NEXT 7
+        SIDE 7 sheet=4 job=note copy=1/1 leaf=1/1 only=1
+        > ACK 4
+        OK
+        > ACK 2
+        OK
+        > NEXT 8
+        IDLE
+        > STATUS
+        STATUS stacked=4 fed=4 requested=4 next=8
+        """,
+    )
+  )
+}
+
+test "a printer that lost a reply calls in again and gets the same side, and its old call is over" {
+  with_server(() => {
+    _ = send("old", "SUBMIT memo 3 1 one-sided\nHELLO 3 2\nNEXT 1\nNEXT 2")
+    play(
+      "new",
+      """
+        > HELLO 4 2
+        ERR busy
+        > HELLO 3 2
+        STATUS stacked=0 fed=2 requested=3 next=3
+        > NEXT 2
+        SIDE 2 sheet=2 job=memo copy=1/1 leaf=2/3 only=2
+        > NEXT 1
+        ERR step
+        > NEXT 4
+        ERR step
+        > ACK 2
+        OK
+        > NEXT 2
+        ERR step
+        """,
+    )
+    expect send("old", each("NEXT 3", "ACK 1")) == "ERR replaced"
+  })
+}
+
+test "when two printers call in at once, only one can go on" {
+  with_server(() => {
+    expect send("ann", "SUBMIT memo 1 1 one-sided") == "OK sheets=1-1"
+    _ = simulate(only: [], () => tasks.map_index(2, i => send("printer-{i}", "HELLO 3 2")))
+    replies = tasks.map_index(2, i => send("printer-{i}", "NEXT 1"))
+    expect replies.sorted() == ["ERR replaced", "SIDE 1 sheet=1 job=memo copy=1/1 leaf=1/1 only=1"]
   })
 }
 

@@ -1,21 +1,35 @@
 // Parses a line into a request. README.md lists the commands.
 import ./job { CopyCount, Name, SheetNumber, Ticket }
 import ./layout { Layout, PageCount }
+import ./path { Shape, SheetCount }
+import ./printer { Step }
 import ./refusal { Refusal }
 
-pub type Request = submit(Ticket) | sheet(SheetNumber)
+pub type Request = query(Query) | command(Command) | hello(Shape) | printer(PrinterCommand)
+
+pub type Query = status | sheet(SheetNumber)
+pub type Command = submit(Ticket)
+pub type PrinterCommand = next(Step) | acknowledge(SheetNumber)
 
 pub fn parse(line: [u8]) -> Request {
   words = (line.utf8() else fail Refusal.unknown).words().list()
-  command = words.first() else fail Refusal.unknown
-  arguments = words[1..]
-  request: Request? = match command {
-    "SUBMIT" => parse_ticket(arguments).map(ticket => Request.submit(ticket))
-    "SHEET" => parse_one_sheet(arguments).map(sheet => Request.sheet(sheet))
-    else => fail Refusal.unknown
+  if words.first() is not some("STATUS" | "SHEET" | "SUBMIT" | "HELLO" | "NEXT" | "ACK") {
+    fail Refusal.unknown
   }
 
-  request else fail Refusal.bad
+  parse_words(words) else fail Refusal.bad
+}
+
+fn parse_words(words: [Str]) -> Request? {
+  match words {
+    ["STATUS"] => :query(:status)
+    ["SHEET", sheet] => :query(:sheet(try parse_sheet(sheet)))
+    ["SUBMIT", ..] => :command(:submit(try parse_ticket(words[1..])))
+    ["HELLO", capacity, duplex] => :hello(try parse_shape(capacity, duplex))
+    ["NEXT", step] => :printer(:next(try Step.of(try step.parse_digits(10))))
+    ["ACK", sheet] => :printer(:acknowledge(try parse_sheet(sheet)))
+    else => none
+  }
 }
 
 fn parse_ticket(arguments: [Str]) -> Ticket? {
@@ -35,7 +49,10 @@ fn parse_ticket(arguments: [Str]) -> Ticket? {
   }
 }
 
-fn parse_one_sheet(arguments: [Str]) -> SheetNumber? {
-  [word] = arguments else return none
-  SheetNumber.of(try word.parse_digits(10))
+fn parse_shape(capacity_word: Str, duplex_word: Str) -> Shape? {
+  capacity = try SheetCount.of(try capacity_word.parse_digits(10))
+  duplex = try SheetCount.of(try duplex_word.parse_digits(10))
+  if duplex <= capacity { Shape { capacity, duplex } } else { none }
 }
+
+fn parse_sheet(word: Str) -> SheetNumber? { SheetNumber.of(try word.parse_digits(10)) }

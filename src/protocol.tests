@@ -8,7 +8,8 @@ test "a ticket is read back as it was written" (pages: PageCount, copies: CopyCo
   }
 
   finish = if ticket.is_stapled { " stapled" } else { "" }
-  expect parse("SUBMIT a-1 {pages} {copies} {ticket.layout.word}{finish}") == :submit(ticket)
+  expect parse("SUBMIT a-1 {pages} {copies} {ticket.layout.word}{finish}")
+    == :command(:submit(ticket))
 }
 
 test "a ticket that's malformed or out of range is refused" {
@@ -28,6 +29,12 @@ test "a ticket that's malformed or out of range is refused" {
     "{"a".repeat(65)} 1 1 booklet",
   )
   expect parse("SUBMIT {arguments}") fails :bad
+}
+
+test "a printer's command that's malformed or out of range is refused" {
+  line =
+    each("HELLO", "HELLO 0 0", "HELLO 2 3", "HELLO 1001 1", "NEXT", "NEXT 0", "ACK 0", "ACK 1 2")
+  expect parse(line) fails :bad
 }
 
 expect parse("") fails :unknown

@@ -7,3 +7,6 @@ pub type Refusal =
   | full  // The spool has no room for another job.
   | busy  // The printer can't change its shape until it has finished the sheets that it began.
   | unfinished  // Some of that sheet's sides haven't been sent.
+  | hello  // That command is the printer's, and this connection hasn't said HELLO.
+  | replaced  // The printer has called in again, on another connection.
+  | step  // That isn't the next step, or a repeat of the last one.

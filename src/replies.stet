@@ -1,8 +1,22 @@
 // The text of the replies. README.md explains each field.
 import ./job { Job, SheetNumber }
 import ./layout { Face }
+import ./path { Side }
+import ./printer { Step }
 import ./refusal { Refusal }
 import ./state { State }
+
+pub fn status(state: State) -> Text {
+  path = state.printer.path
+  counts = "stacked={path.stacked} fed={path.fed} requested={state.requested}"
+  "STATUS {counts} next={state.printer.steps + 1}"
+}
+
+pub fn side(state: State, step: Step, side: Side) -> Text {
+  job = state.job_of(side.sheet) else panic("a sheet in the printer has a job")
+  staple = if side.face is :front { "" } else { staple_mark(job, side.sheet) }
+  "SIDE {step} {sheet_fields(job, side.sheet)} {face_field(job, side.sheet, side.face)}{staple}"
+}
 
 pub fn sheet(state: State, number: SheetNumber) -> Text {
   job = state.job_of(number) else fail Refusal.missing

@@ -2,6 +2,8 @@
 import server/saved_state
 import server/store
 import ./job { Job, Name, Ticket }
+import ./path { Path, Upcoming }
+import ./printer { Printer }
 import ./refusal { Refusal }
 
 const max_jobs = 10_000
@@ -16,6 +18,7 @@ pub type State {
   // A job's key is its last sheet, so the first row from a sheet's number on is that sheet's job.
   jobs: store.Table<Int, Job, store.InMemory, JobIndexes> = store.Table(max_rows: max_jobs),
   pub readonly requested: Size = 0,  // the number of the last sheet of the newest job
+  pub printer: Printer = Printer.new(),
 }
 
 pub State is store.Tables
@@ -37,6 +40,11 @@ pub State is saved_state.Stored {
       },
     )
     tx.guard_rule("a job's sheets follow the last job's, and never change", jobs_follow_on)
+
+    tx.guard_rule(
+      "only a sheet that was asked for is fed",
+      after.printer.path.fed <= after.requested,
+    )
   }
 }
 
@@ -53,6 +61,11 @@ pub fn State.job_of(self, sheet: Int) -> Job? {
   var later = @jobs.all().from(sheet)
   job = (try later.next()).value()
   if job.has_sheet(sheet) { job } else { none }
+}
+
+pub fn State.upcoming(self, path: Path) -> Upcoming {
+  job = @job_of(path.fed + 1) else return :nothing
+  if job.ticket.layout is :one_sided { :one_sided } else { :two_sided }
 }
 
 // Queues a job. A repeat of a ticket gets the job that's already there, so it's safe to retry.

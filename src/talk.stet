@@ -3,10 +3,11 @@ import error
 import net
 import server/listener
 import server/rules
+import ./commands
 import ./protocol { Request }
 import ./refusal { Refusal }
 import ./replies
-import ./state { database }
+import ./state { database, State }
 
 const max_line_size = 256
 
@@ -18,10 +19,11 @@ pub const options: listener.Options = listener.Options {
 }
 
 pub fn handle_connection(edit connection: listener.Connection) {
+  var call: Size? = none  // This is set once the connection has called in as the printer.
   loop {
     connection.mark_idle()  // A shutdown doesn't wait for a connection that is between requests.
     line = connection.read_line(max_line_size)
-    reply = respond(protocol.parse(line)) catch e {
+    reply = respond(protocol.parse(line), edit call) catch e {
       match e {
         // The client may be speaking another protocol, so its later lines mustn't run as commands.
         Refusal(:unknown) => return connection.send("ERR unknown\n")
@@ -37,14 +39,26 @@ pub fn handle_connection(edit connection: listener.Connection) {
   }
 }
 
-fn respond(request: Request) -> Text {
+fn respond(request: Request, edit call: Size?) -> Text {
   match request {
-    :submit(ticket) => {
-      job = database.change(rules.no_caller(), (state, _) => state.submit(ticket))
-      "OK sheets={job.first_sheet}-{job.last_sheet()}"
+    :query(:status) => replies.status(database.state())
+    :query(:sheet(number)) => replies.sheet(database.state(), number)
+    :command(command) => change(state => commands.run(edit state, command))
+    :hello(shape) => {
+      (number, reply) = change(state => commands.call_in(edit state, shape))
+      call = number
+      reply
     }
-    :sheet(number) => replies.sheet(database.state(), number)
+    :printer(command) => {
+      number = call else fail Refusal.hello
+      change(state => commands.run_for_printer(edit state, number, command))
+    }
   }
+}
+
+// Runs `apply` on a draft of the State, and waits until its edits are on disk.
+fn change<T: Copy + Owned>(apply: pure fn(edit State) -> T fails Refusal uses nothing) -> T {
+  database.change(rules.no_caller(), (state, _) => apply(edit state))
 }
 
 pub fn send_goodbye(socket: net.Conn, reason: listener.EndReason) {

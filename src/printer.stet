@@ -1,0 +1,47 @@
+// What the spool remembers about its one printer. Each request is safe to repeat, since the
+// printer can't tell a lost request from a lost reply.
+import server/store
+import ./job { SheetNumber }
+import ./path { Offer, Path, Shape, Side, Upcoming }
+import ./refusal { Refusal }
+
+// The printer numbers the sides that it takes, from 1.
+pub type Step = Int where it >= 1
+
+pub type Printer {
+  pub readonly calls: Size = 0,  // how many times it has called in
+  pub readonly path: Path = Path.new(),
+  pub readonly steps: Size = 0,  // how many sides it has taken
+  last_side: Side? = none,
+}
+
+pub Printer is store.Row
+
+pub fn Printer.new() -> Printer { Printer {} }
+
+pub fn Printer.call_in(edit self, shape: Shape) {
+  @path.reshape(shape)
+  @calls += 1
+}
+
+pub fn Printer.take_side(edit self, step: Step, upcoming: Upcoming) -> Offer {
+  // **Retries.** Only the next step moves any paper, and asking again gets the same side.
+  claim if step != old @steps + 1 { self == old self }
+  claim if succeeds and result is :side(side) { @steps == step and @last_side == side }
+
+  if step == @steps and @last_side is some(side) and side.sheet > @path.stacked {
+    return :side(side)
+  }
+
+  if step != @steps + 1 { fail Refusal.step }
+
+  offer = @path.take_side(upcoming)
+  if offer is :side(side) {
+    @steps = step
+    @last_side = side
+  }
+
+  offer
+}
+
+pub fn Printer.acknowledge(edit self, sheet: SheetNumber) { @path.acknowledge(sheet) }
