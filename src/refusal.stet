@@ -10,3 +10,4 @@ pub type Refusal =
   | hello  // That command is the printer's, and this connection hasn't said HELLO.
   | replaced  // The printer has called in again, on another connection.
   | step  // That isn't the next step, or a repeat of the last one.
+  | impossible  // The jam report doesn't fit the sheets that were fed and acknowledged.
