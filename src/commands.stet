@@ -35,5 +35,13 @@ pub fn run_for_printer(edit state: State, call: Size, command: PrinterCommand) -
       state.printer.acknowledge(sheet)
       "OK"
     }
+    :jam(report) => {
+      state.printer.report_jam(report, state.job_of(report.first_lost(state.printer.path)))
+      replies.recovery(state)
+    }
+    :cleared => {
+      state.printer.clear_jam()
+      "OK"
+    }
   }
 }

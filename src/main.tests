@@ -86,7 +86,7 @@ test "the printer takes interleaved sides, across jobs, and no more than it hold
         > NEXT 1
         ERR hello
         > HELLO 3 2
-        STATUS stacked=0 fed=0 requested=0 next=1
+        STATUS running stacked=0 fed=0 requested=0 next=1
         > NEXT 1
         IDLE
         > SUBMIT report 5 1 two-sided stapled
@@ -120,7 +120,7 @@ test "the printer takes interleaved sides, across jobs, and no more than it hold
         > NEXT 8
         IDLE
         > STATUS
-        STATUS stacked=4 fed=4 requested=4 next=8
+        STATUS running stacked=4 fed=4 requested=4 next=8
         """,
     )
   )
@@ -135,7 +135,7 @@ test "a printer that lost a reply calls in again and gets the same side, and its
         > HELLO 4 2
         ERR busy
         > HELLO 3 2
-        STATUS stacked=0 fed=2 requested=3 next=3
+        STATUS running stacked=0 fed=2 requested=3 next=3
         > NEXT 2
         SIDE 2 sheet=2 job=memo copy=1/1 leaf=2/3 only=2
         > NEXT 1
@@ -158,6 +158,110 @@ test "when two printers call in at once, only one can go on" {
     _ = simulate(only: [], () => tasks.map_index(2, i => send("printer-{i}", "HELLO 3 2")))
     replies = tasks.map_index(2, i => send("printer-{i}", "NEXT 1"))
     expect replies.sorted() == ["ERR replaced", "SIDE 1 sheet=1 job=memo copy=1/1 leaf=1/1 only=1"]
+  })
+}
+
+// ## Jams
+
+// Takes the first `count` sides since the last jam.
+fn take_sides(connection: Str, count: Size) {
+  for step in 1..=count {
+    expect send(connection, "NEXT {step}").starts_with("SIDE {step} ")
+  }
+}
+
+test "a jam in a stapled booklet restarts its set, and the printer gets the sides that were listed" {
+  with_server(() => {
+    _ = send("printer", "SUBMIT zine 8 3 booklet stapled\nHELLO 6 2")
+    take_sides("printer", 9)
+    play(
+      "printer",
+      """
+        > ACK 3
+        OK
+        > JAM 4
+        RECOVERY keep=2
+        DISCARD tray sheets=3-3 spoiled-set
+        DISCARD tray sheets=4-4 unacknowledged
+        DISCARD path sheets=5-5 one-side
+        RESEND sheets=3-5
+        SIDE 1 sheet=3 job=zine copy=2/3 leaf=1/2 front=8,1
+        SIDE 2 sheet=4 job=zine copy=2/3 leaf=2/2 front=6,3
+        SIDE 3 sheet=3 job=zine copy=2/3 leaf=1/2 back=2,7
+        SIDE 4 sheet=5 job=zine copy=3/3 leaf=1/2 front=8,1
+        SIDE 5 sheet=4 job=zine copy=2/3 leaf=2/2 back=4,5 staple
+        SIDE 6 sheet=5 job=zine copy=3/3 leaf=1/2 back=2,7
+        END
+        """,
+    )
+
+    listed =
+      send("operator", "RECOVERY").lines().filter(line => line.starts_with("SIDE")).join("\n")
+    expect send("printer", "CLEARED") == "OK"
+    expect send("printer", List.filled_by(6, i => "NEXT {i + 1}").join("\n")) == listed
+    expect send("printer", "NEXT 7") == "SIDE 7 sheet=6 job=zine copy=3/3 leaf=2/2 front=6,3"
+  })
+}
+
+test "nothing moves during a jam, and its instructions outlast a power failure" {
+  with_server(() => {
+    _ = send("before", "SUBMIT memo 3 1 one-sided\nHELLO 3 2\nNEXT 1\nNEXT 2\nACK 1")
+    instructions = send("before", "JAM 1")
+    expect instructions.starts_with("RECOVERY keep=1\nDISCARD path sheets=2-2 unacknowledged\n")
+
+    power_loss()
+    start([])
+    expect send("after", "HELLO 3 2") == "STATUS jammed stacked=1 fed=2 requested=3 next=3"
+    for request in ["NEXT 2", "NEXT 3", "ACK 2", "JAM 2", "HELLO 4 2"] {
+      expect send("after", request) == "ERR jammed"
+    }
+
+    expect send("after", "JAM 1") == instructions
+    play(
+      "after",
+      """
+        > CLEARED
+        OK
+        > CLEARED
+        OK
+        > ACK 2
+        ERR unfinished
+        > NEXT 1
+        SIDE 1 sheet=2 job=memo copy=1/1 leaf=2/3 only=2
+        > CLEARED
+        ERR running
+        > RECOVERY
+        ERR running
+        """,
+    )
+  })
+}
+
+test "a jam with no paper moving costs only an unfinished stapled set" {
+  with_server(() => {
+    _ = send("printer", "SUBMIT memo 2 2 one-sided stapled\nHELLO 3 2\nNEXT 1\nNEXT 2\nACK 2")
+    play(
+      "printer",
+      """
+        > JAM 3
+        ERR impossible
+        > JAM 2
+        RECOVERY keep=2
+        END
+        > CLEARED
+        OK
+        > NEXT 1
+        SIDE 1 sheet=3 job=memo copy=2/2 leaf=1/2 only=1
+        > ACK 3
+        OK
+        > JAM 3
+        RECOVERY keep=2
+        DISCARD tray sheets=3-3 spoiled-set
+        RESEND sheets=3-3
+        SIDE 1 sheet=3 job=memo copy=2/2 leaf=1/2 only=1
+        END
+        """,
+    )
   })
 }
 

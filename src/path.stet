@@ -29,12 +29,16 @@ pub type Offer =
 
 pub type Path {
   pub readonly shape: Shape = Shape { capacity: 1, duplex: 1 },
-  pub readonly stacked: Size = 0,  // the last sheet that was acknowledged
-  pub readonly printed: Size = 0,  // the last sheet whose sides were all sent
-  pub readonly fed: Size = 0,      // the last sheet whose first side was sent
+  pub readonly stacked: Size = 0,    // the last sheet that was acknowledged
+  pub readonly printed: Size = 0,    // the last sheet whose sides were all sent
+  pub readonly fed: Size = 0,        // the last sheet whose first side was sent
+  pub readonly discarded: Size = 0,  // the last sheet that the latest jam cost
 }
   // A sheet is only counted as in the tray once all of its sides have been sent.
   claim @stacked <= @printed <= @fed
+
+  // After a jam, no new sheet is begun until those that it cost have all their sides again.
+  claim @fed <= @discarded or @printed >= @discarded
 
   // The printer is never given more than it holds, and nor is its loop.
   claim @fed - @stacked <= @shape.capacity and @fed - @printed <= @shape.duplex
@@ -45,7 +49,7 @@ pub fn Path.new() -> Path { Path {} }
 
 pub fn Path.reshape(edit self, shape: Shape) {
   if shape == @shape { return }
-  if @stacked < @fed { fail Refusal.busy }
+  if @stacked < max(@fed, @discarded) { fail Refusal.busy }
   @shape = shape
 }
 
@@ -53,8 +57,14 @@ pub fn Path.reshape(edit self, shape: Shape) {
 // doesn't look at `stacked`, so the order is the same however late the acknowledgments come.
 fn Path.due_side(self, upcoming: Upcoming) -> Side? {
   in_loop = @fed - @printed
+
+  // A restart sequence is announced in advance, so a job that arrives later mustn't join in.
+  is_ending_restart = @printed < @discarded and @fed == @discarded
   match upcoming {
-    :two_sided if in_loop < @shape.duplex => Side { sheet: @fed + 1, face: :front }
+    :two_sided if in_loop < @shape.duplex and not is_ending_restart => Side {
+      sheet: @fed + 1,
+      face: :front,
+    }
 
     // A one-sided sheet skips the loop, so it would overtake any sheet that's in there.
     :one_sided if in_loop == 0 => Side { sheet: @fed + 1, face: :only }
@@ -63,7 +73,7 @@ fn Path.due_side(self, upcoming: Upcoming) -> Side? {
 }
 
 pub fn Path.take_side(edit self, upcoming: Upcoming) -> Offer {
-  claim @stacked == old @stacked and @shape == old @shape
+  claim @stacked == old @stacked and @shape == old @shape and @discarded == old @discarded
   claim if result is not :side(_) { self == old self }
 
   // Sheets are begun in order and finished in order, and only if they were asked for.
@@ -105,4 +115,13 @@ pub fn Path.acknowledge(edit self, sheet: SheetNumber) {
 
   if sheet > @printed { fail Refusal.unfinished }
   @stacked = max(@stacked, sheet)
+}
+
+// Goes back to an empty printer, with sheet `kept` on top of the tray.
+pub fn Path.restart_after(edit self, kept: Size) {
+  proved require kept <= @stacked
+
+  claim @stacked == kept and @printed == kept and @fed == kept and @discarded == old @fed
+
+  self = Path { shape: @shape, stacked: kept, printed: kept, fed: kept, discarded: @fed }
 }

@@ -45,3 +45,15 @@ test "a sheet can't be acknowledged without its back, and the printer can't chan
   path.acknowledge(1)
   path.reshape(Shape { capacity: 2, duplex: 1 })
 }
+
+test "a restart finishes the discarded sheets before it begins another" {
+  var path = Path.new()
+  path.reshape(Shape { capacity: 9, duplex: 3 })
+  for _ in 0..2 { _ = path.take_side(:two_sided) }
+  path.restart_after(0)
+  expect path.reshape(Shape { capacity: 9, duplex: 1 }) fails :busy
+
+  for (sheet, face) in [(1, Face.front), (2, :front), (1, :back), (2, :back), (3, :front)] {
+    expect path.take_side(:two_sided) == :side(Side { sheet, face })
+  }
+}

@@ -3,31 +3,36 @@ import ./job { CopyCount, Name, SheetNumber, Ticket }
 import ./layout { Layout, PageCount }
 import ./path { Shape, SheetCount }
 import ./printer { Step }
+import ./recovery { Report }
 import ./refusal { Refusal }
 
 pub type Request = query(Query) | command(Command) | hello(Shape) | printer(PrinterCommand)
 
-pub type Query = status | sheet(SheetNumber)
+pub type Query = status | sheet(SheetNumber) | recovery
 pub type Command = submit(Ticket)
-pub type PrinterCommand = next(Step) | acknowledge(SheetNumber)
+pub type PrinterCommand = next(Step) | acknowledge(SheetNumber) | jam(Report) | cleared
 
 pub fn parse(line: [u8]) -> Request {
   words = (line.utf8() else fail Refusal.unknown).words().list()
-  if words.first() is not some("STATUS" | "SHEET" | "SUBMIT" | "HELLO" | "NEXT" | "ACK") {
-    fail Refusal.unknown
-  }
-
+  if words.is_empty() or not is_command(words[0]) { fail Refusal.unknown }
   parse_words(words) else fail Refusal.bad
+}
+
+fn is_command(word: Str) -> Bool {
+  word is "STATUS" | "SHEET" | "RECOVERY" | "SUBMIT" | "HELLO" | "NEXT" | "ACK" | "JAM" | "CLEARED"
 }
 
 fn parse_words(words: [Str]) -> Request? {
   match words {
     ["STATUS"] => :query(:status)
     ["SHEET", sheet] => :query(:sheet(try parse_sheet(sheet)))
+    ["RECOVERY"] => :query(:recovery)
     ["SUBMIT", ..] => :command(:submit(try parse_ticket(words[1..])))
     ["HELLO", capacity, duplex] => :hello(try parse_shape(capacity, duplex))
     ["NEXT", step] => :printer(:next(try Step.of(try step.parse_digits(10))))
     ["ACK", sheet] => :printer(:acknowledge(try parse_sheet(sheet)))
+    ["JAM", ..] => :printer(:jam(try parse_report(words[1..])))
+    ["CLEARED"] => :printer(:cleared)
     else => none
   }
 }
@@ -53,6 +58,17 @@ fn parse_shape(capacity_word: Str, duplex_word: Str) -> Shape? {
   capacity = try SheetCount.of(try capacity_word.parse_digits(10))
   duplex = try SheetCount.of(try duplex_word.parse_digits(10))
   if duplex <= capacity { Shape { capacity, duplex } } else { none }
+}
+
+fn parse_report(arguments: [Str]) -> Report? {
+  [top, ..] = arguments else return none
+  damaged: SheetNumber? = match arguments[1..] {
+    [] => none
+    ["damaged", sheet] => try parse_sheet(sheet)
+    else => return none
+  }
+
+  Report { top: try Size.of(try top.parse_digits(10)), damaged }
 }
 
 fn parse_sheet(word: Str) -> SheetNumber? { SheetNumber.of(try word.parse_digits(10)) }

@@ -37,6 +37,11 @@ test "a printer's command that's malformed or out of range is refused" {
   expect parse(line) fails :bad
 }
 
+test "a jam report that's malformed or out of range is refused" {
+  arguments = each("", "-1", "9223372036854775807", "3 2", "3 damaged", "3 damaged 0")
+  expect parse("JAM {arguments}") fails :bad
+}
+
 expect parse("") fails :unknown
 expect parse("submit a 1 1 booklet") fails :unknown
 

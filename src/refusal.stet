@@ -11,3 +11,5 @@ pub type Refusal =
   | replaced  // The printer has called in again, on another connection.
   | step  // That isn't the next step, or a repeat of the last one.
   | impossible  // The jam report doesn't fit the sheets that were fed and acknowledged.
+  | jammed  // That has to wait until the jam is cleared.
+  | running  // The printer isn't jammed.

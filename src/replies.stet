@@ -6,14 +6,39 @@ import ./printer { Step }
 import ./refusal { Refusal }
 import ./state { State }
 
+// Damage low in the tray can cost millions of sheets. The sides that aren't listed come by NEXT
+// like the others.
+const max_listed_sides = 1_000
+
 pub fn status(state: State) -> Text {
   path = state.printer.path
   counts = "stacked={path.stacked} fed={path.fed} requested={state.requested}"
-  "STATUS {counts} next={state.printer.steps + 1}"
+  condition = if state.printer.jam is none { "running" } else { "jammed" }
+  "STATUS {condition} {counts} next={state.printer.steps + 1}"
+}
+
+pub fn recovery(state: State) -> Text {
+  jam = state.printer.jam else fail Refusal.running
+  path = state.printer.path
+  var lines: List<Text> = ["RECOVERY keep={jam.kept}"]
+  for run in jam.discards(path) {
+    lines.push("DISCARD {run.place.name} sheets={run.first}-{run.last} {run.reason.word}")
+  }
+
+  if jam.kept < path.fed { lines.push("RESEND sheets={jam.kept + 1}-{path.fed}") }
+  sequence = state.restart_sequence(max_listed_sides + 1)
+  for index, resent in sequence.first_items(max_listed_sides) {
+    lines.push(side(state, index + 1, resent))
+  }
+
+  if sequence.size > max_listed_sides { lines.push("MORE") }
+
+  lines.push("END")
+  lines.join("\n")
 }
 
 pub fn side(state: State, step: Step, side: Side) -> Text {
-  job = state.job_of(side.sheet) else panic("a sheet in the printer has a job")
+  job = state.job_of(side.sheet) else panic("a sheet that is being sent has a job")
   staple = if side.face is :front { "" } else { staple_mark(job, side.sheet) }
   "SIDE {step} {sheet_fields(job, side.sheet)} {face_field(job, side.sheet, side.face)}{staple}"
 }

@@ -2,7 +2,7 @@
 import server/saved_state
 import server/store
 import ./job { Job, Name, Ticket }
-import ./path { Path, Upcoming }
+import ./path { Path, Side, Upcoming }
 import ./printer { Printer }
 import ./refusal { Refusal }
 
@@ -45,6 +45,11 @@ pub State is saved_state.Stored {
       "only a sheet that was asked for is fed",
       after.printer.path.fed <= after.requested,
     )
+
+    tx.guard_rule(
+      "an acknowledged sheet is only redone after a jam",
+      after.printer.path.stacked >= (before.printer.jam?.kept else before.printer.path.stacked),
+    )
   }
 }
 
@@ -80,4 +85,24 @@ pub fn State.submit(edit self, ticket: Ticket) -> Job {
   @requested = job.last_sheet()
   @jobs.insert(@requested, job)
   job
+}
+
+// ## Jams
+
+// Returns the sides that redo the discards, up to `limit` of them, by a dry run of the restart.
+pub fn State.restart_sequence(self, limit: Size) -> List<Side> {
+  jam = @printer.jam else fail Refusal.running
+  var path = @printer.path, sides = List<Side>()
+  path.restart_after(jam.kept)
+  while path.printed < path.discarded and sides.size < limit {
+    match path.take_side(@upcoming(path)) {
+      :side(side) => sides.push(side)
+      :wait => path.acknowledge(path.printed) catch _ {
+        panic("a printed sheet can be acknowledged")
+      }
+      :idle => panic("a discarded sheet has a job")
+    }
+  }
+
+  sides
 }

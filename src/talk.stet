@@ -16,6 +16,7 @@ pub const options: listener.Options = listener.Options {
   request_read_timeout: 30s,
   shutdown_timeout: 4s,
   files_per_connection: 0,
+  memory_per_connection: 512 << 10,  // for a long restart sequence
 }
 
 pub fn handle_connection(edit connection: listener.Connection) {
@@ -43,6 +44,7 @@ fn respond(request: Request, edit call: Size?) -> Text {
   match request {
     :query(:status) => replies.status(database.state())
     :query(:sheet(number)) => replies.sheet(database.state(), number)
+    :query(:recovery) => replies.recovery(database.state())
     :command(command) => change(state => commands.run(edit state, command))
     :hello(shape) => {
       (number, reply) = change(state => commands.call_in(edit state, shape))
