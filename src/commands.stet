@@ -12,6 +12,10 @@ pub fn run(edit state: State, command: Command) -> Text {
       job = state.submit(ticket)
       "OK sheets={job.first_sheet}-{job.last_sheet()}"
     }
+    :collect(sheet) => {
+      state.collect(sheet)
+      "OK"
+    }
   }
 }
 

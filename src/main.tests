@@ -86,7 +86,7 @@ test "the printer takes interleaved sides, across jobs, and no more than it hold
         > NEXT 1
         ERR hello
         > HELLO 3 2
-        STATUS running stacked=0 fed=0 requested=0 next=1
+        STATUS running collected=0 stacked=0 fed=0 requested=0 next=1
         > NEXT 1
         IDLE
         > SUBMIT report 5 1 two-sided stapled
@@ -120,7 +120,7 @@ test "the printer takes interleaved sides, across jobs, and no more than it hold
         > NEXT 8
         IDLE
         > STATUS
-        STATUS running stacked=4 fed=4 requested=4 next=8
+        STATUS running collected=0 stacked=4 fed=4 requested=4 next=8
         """,
     )
   )
@@ -135,7 +135,7 @@ test "a printer that lost a reply calls in again and gets the same side, and its
         > HELLO 4 2
         ERR busy
         > HELLO 3 2
-        STATUS running stacked=0 fed=2 requested=3 next=3
+        STATUS running collected=0 stacked=0 fed=2 requested=3 next=3
         > NEXT 2
         SIDE 2 sheet=2 job=memo copy=1/1 leaf=2/3 only=2
         > NEXT 1
@@ -211,7 +211,8 @@ test "nothing moves during a jam, and its instructions outlast a power failure" 
 
     power_loss()
     start([])
-    expect send("after", "HELLO 3 2") == "STATUS jammed stacked=1 fed=2 requested=3 next=3"
+    expect send("after", "HELLO 3 2")
+      == "STATUS jammed collected=0 stacked=1 fed=2 requested=3 next=3"
     for request in ["NEXT 2", "NEXT 3", "ACK 2", "JAM 2", "HELLO 4 2"] {
       expect send("after", request) == "ERR jammed"
     }
@@ -260,6 +261,47 @@ test "a jam with no paper moving costs only an unfinished stapled set" {
         RESEND sheets=3-3
         SIDE 1 sheet=3 job=memo copy=2/2 leaf=1/2 only=1
         END
+        """,
+    )
+  })
+}
+
+test "damage can be reported in a finished job, until that job is collected" {
+  with_server(() => {
+    _ = send("printer", "SUBMIT a 2 1 one-sided\nSUBMIT b 2 1 one-sided\nSUBMIT c 1 1 one-sided")
+    _ = send("printer", "HELLO 5 2")
+    take_sides("printer", 5)
+    play(
+      "printer",
+      """
+        > COLLECT 2
+        ERR partial
+        > ACK 5
+        OK
+        > COLLECT 3
+        ERR partial
+        > COLLECT 2
+        OK
+        > SHEET 2
+        ERR missing
+        > JAM 5 damaged 2
+        ERR missing
+        > JAM 5 damaged 4
+        RECOVERY keep=3
+        DISCARD tray sheets=4-4 damaged
+        DISCARD tray sheets=5-5 above-damage
+        RESEND sheets=4-5
+        SIDE 1 sheet=4 job=b copy=1/1 leaf=2/2 only=2
+        SIDE 2 sheet=5 job=c copy=1/1 leaf=1/1 only=1
+        END
+        > COLLECT 4
+        ERR jammed
+        > COLLECT 2
+        OK
+        > SUBMIT a 1 1 booklet
+        OK sheets=6-6
+        > STATUS
+        STATUS jammed collected=2 stacked=5 fed=5 requested=6 next=6
         """,
     )
   })

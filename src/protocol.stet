@@ -9,7 +9,7 @@ import ./refusal { Refusal }
 pub type Request = query(Query) | command(Command) | hello(Shape) | printer(PrinterCommand)
 
 pub type Query = status | sheet(SheetNumber) | recovery
-pub type Command = submit(Ticket)
+pub type Command = submit(Ticket) | collect(SheetNumber)
 pub type PrinterCommand = next(Step) | acknowledge(SheetNumber) | jam(Report) | cleared
 
 pub fn parse(line: [u8]) -> Request {
@@ -19,7 +19,8 @@ pub fn parse(line: [u8]) -> Request {
 }
 
 fn is_command(word: Str) -> Bool {
-  word is "STATUS" | "SHEET" | "RECOVERY" | "SUBMIT" | "HELLO" | "NEXT" | "ACK" | "JAM" | "CLEARED"
+  word is "STATUS" | "SHEET" | "RECOVERY" | "SUBMIT" | "COLLECT" | "HELLO" | "NEXT" | "ACK" | "JAM"
+    | "CLEARED"
 }
 
 fn parse_words(words: [Str]) -> Request? {
@@ -28,6 +29,7 @@ fn parse_words(words: [Str]) -> Request? {
     ["SHEET", sheet] => :query(:sheet(try parse_sheet(sheet)))
     ["RECOVERY"] => :query(:recovery)
     ["SUBMIT", ..] => :command(:submit(try parse_ticket(words[1..])))
+    ["COLLECT", sheet] => :command(:collect(try parse_sheet(sheet)))
     ["HELLO", capacity, duplex] => :hello(try parse_shape(capacity, duplex))
     ["NEXT", step] => :printer(:next(try Step.of(try step.parse_digits(10))))
     ["ACK", sheet] => :printer(:acknowledge(try parse_sheet(sheet)))

@@ -2,7 +2,7 @@
 pub type Refusal =
   | unknown  // There's no such command.
   | bad  // An argument is missing, malformed or out of range.
-  | missing  // The spool has no such sheet.
+  | missing  // The spool has no such sheet, or it has been collected.
   | exists  // A different job has that name.
   | full  // The spool has no room for another job.
   | busy  // The printer can't change its shape until it has finished the sheets that it began.
@@ -13,3 +13,4 @@ pub type Refusal =
   | impossible  // The jam report doesn't fit the sheets that were fed and acknowledged.
   | jammed  // That has to wait until the jam is cleared.
   | running  // The printer isn't jammed.
+  | partial  // That sheet isn't the last of a job that's all in the tray.

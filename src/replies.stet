@@ -12,9 +12,9 @@ const max_listed_sides = 1_000
 
 pub fn status(state: State) -> Text {
   path = state.printer.path
-  counts = "stacked={path.stacked} fed={path.fed} requested={state.requested}"
+  counts = "collected={state.collected} stacked={path.stacked} fed={path.fed}"
   condition = if state.printer.jam is none { "running" } else { "jammed" }
-  "STATUS {condition} {counts} next={state.printer.steps + 1}"
+  "STATUS {condition} {counts} requested={state.requested} next={state.printer.steps + 1}"
 }
 
 pub fn recovery(state: State) -> Text {

@@ -1,7 +1,7 @@
 // The saved spool, and the rules that every change to it has to follow.
 import server/saved_state
 import server/store
-import ./job { Job, Name, Ticket }
+import ./job { Job, Name, SheetNumber, Ticket }
 import ./path { Path, Side, Upcoming }
 import ./printer { Printer }
 import ./refusal { Refusal }
@@ -18,6 +18,7 @@ pub type State {
   // A job's key is its last sheet, so the first row from a sheet's number on is that sheet's job.
   jobs: store.Table<Int, Job, store.InMemory, JobIndexes> = store.Table(max_rows: max_jobs),
   pub readonly requested: Size = 0,  // the number of the last sheet of the newest job
+  pub readonly collected: Size = 0,  // the last sheet that was taken away, with its job
   pub printer: Printer = Printer.new(),
 }
 
@@ -36,10 +37,14 @@ pub State is saved_state.Stored {
         (none, some(job)) => job.first_sheet == before.requested + 1
           and job.last_sheet() == key
           and key == after.requested
+        (some(_), none) => key <= after.collected
         else => false
       },
     )
-    tx.guard_rule("a job's sheets follow the last job's, and never change", jobs_follow_on)
+    tx.guard_rule(
+      "a job follows the last one, and stays as it is until it's collected",
+      jobs_follow_on,
+    )
 
     tx.guard_rule(
       "only a sheet that was asked for is fed",
@@ -49,6 +54,13 @@ pub State is saved_state.Stored {
     tx.guard_rule(
       "an acknowledged sheet is only redone after a jam",
       after.printer.path.stacked >= (before.printer.jam?.kept else before.printer.path.stacked),
+    )
+
+    tx.guard_rule(
+      "a collected sheet was acknowledged, and is never redone",
+      before.collected
+        <= after.collected
+        <= (after.printer.jam?.kept else after.printer.path.stacked),
     )
   }
 }
@@ -85,6 +97,16 @@ pub fn State.submit(edit self, ticket: Ticket) -> Job {
   @requested = job.last_sheet()
   @jobs.insert(@requested, job)
   job
+}
+
+// Forgets the jobs up to this sheet, which someone has taken from the bottom of the tray.
+pub fn State.collect(edit self, sheet: SheetNumber) {
+  if sheet <= @collected { return }
+  @printer.check_not_jammed()
+  if sheet > @printer.path.stacked or not @jobs.has(sheet) { fail Refusal.partial }
+
+  for last_sheet in @jobs.all().through(sheet).keys() { @jobs.remove(last_sheet) }
+  @collected = sheet
 }
 
 // ## Jams
