@@ -1,7 +1,10 @@
 // What the spool remembers about its one printer. Each request is safe to repeat, since the
 // printer can't tell a lost request from a lost reply.
+//
+// Every method claims that the path still describes the real paper, which paper.stet defines.
 import server/store
 import ./job { Job, SheetNumber }
+import ./paper { is_perfect, is_tracked, Paper, with_side, without }
 import ./path { Offer, Path, Shape, Side, Upcoming }
 import ./recovery { Recovery, Report }
 import ./refusal { Refusal }
@@ -20,15 +23,33 @@ pub type Printer {
 
 pub Printer is store.Row
 
-pub fn Printer.new() -> Printer { Printer {} }
+pub fn Printer.new() -> Printer {
+  claim is_tracked([], result.path)
+
+  Printer {}
+}
 
 pub fn Printer.call_in(edit self, shape: Shape) {
+  claim every pile: [Paper] {
+    if is_tracked(pile, old @path) { is_tracked(pile, @path) }
+  }
+
   if shape != @path.shape { @check_not_jammed() }
   @path.reshape(shape)
   @calls += 1
 }
 
 pub fn Printer.take_side(edit self, step: Step, upcoming: Upcoming) -> Offer {
+  claim every pile: [Paper] {
+    if is_tracked(pile, old @path) {
+      if succeeds and step > old @steps and result is :side(side) {
+        is_tracked(with_side(pile, side), @path)
+      } else {
+        is_tracked(pile, @path)
+      }
+    }
+  }
+
   // **Retries.** Only the next step moves any paper, and asking again gets the same side.
   claim if step != old @steps + 1 { self == old self }
   claim if succeeds and result is :side(side) { @steps == step and @last_side == side }
@@ -50,6 +71,10 @@ pub fn Printer.take_side(edit self, step: Step, upcoming: Upcoming) -> Offer {
 }
 
 pub fn Printer.acknowledge(edit self, sheet: SheetNumber) {
+  claim every pile: [Paper] {
+    if is_tracked(pile, old @path) { is_tracked(pile, @path) }
+  }
+
   @check_not_jammed()
   @path.acknowledge(sheet)
 }
@@ -63,6 +88,8 @@ pub fn Printer.check_not_jammed(self) {
 // `job` is as for `recovery.plan`. The instructions don't change once they've been issued, since
 // someone may be following them.
 pub fn Printer.report_jam(edit self, report: Report, job: Job?) {
+  claim @path == old @path
+
   if @jam is some(jam) and jam.report == report { return }
   @check_not_jammed()
   @jam = recovery.plan(@path, report, job)
@@ -70,6 +97,19 @@ pub fn Printer.report_jam(edit self, report: Report, job: Job?) {
 
 // Records that the discards have been removed.
 pub fn Printer.clear_jam(edit self) {
+  // **The tray.** Once the listed discards are removed, what's left is every sheet up to the
+  // restart, once each, whole and in order, and printing goes on from the next.
+  claim if old @jam is some(jam) {
+    succeeds and @jam is none and every pile: [Paper] {
+      if is_tracked(pile, old @path) {
+        left = without(pile, jam.discards(old @path))
+        is_perfect(left, jam.kept) and is_tracked(left, @path)
+      }
+    }
+  }
+
+  claim if old @jam is none { self == old self }
+
   jam = @jam else {
     if @steps > 0 { fail Refusal.running }
     return  // It's a repeat.

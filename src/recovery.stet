@@ -2,6 +2,7 @@
 // printer, so that what's left is in order and printing can go on from there.
 import server/store
 import ./job { Job, SheetNumber }
+import ./paper { is_perfect, is_tracked, Paper, without }
 import ./path { Path }
 import ./refusal { Refusal }
 
@@ -81,6 +82,13 @@ pub fn Recovery.discards(self, path: Path) -> List<Discard> {
   claim every sheet: Int {
     result.count(run => run.first <= sheet <= run.last)
       == if @kept < sheet <= path.fed { 1 } else { 0 }
+  }
+
+  // So removing them leaves just the sheets that are kept.
+  claim every pile: [Paper] {
+    if is_tracked(pile, path) and @kept <= path.stacked { is_perfect(without(pile, result), @kept) }
+  } by {
+    paper.discards_take_the_top(pile, path, result, @kept)
   }
 
   // Each is looked for where the printer said that it is.
