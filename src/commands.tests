@@ -1,0 +1,246 @@
+// A model of the printer and its paper, which knows only the lines of the protocol. It's written
+// from the spec, and shares no logic with the spool.
+import ./protocol
+
+type Few = Int where 0 <= it <= 8
+type Kind = one_sided | two_sided | booklet
+data Order { pages: Few, copies: Few, kind: Kind, is_stapled: Bool }
+
+type Event =
+  | submit(Order)
+  | print(sides: Few)
+  | land(sheets: Few)
+  | acknowledge
+  | collect
+  | jam(Jam)
+
+data Jam {
+  takes_a_side: Bool,  // It takes one more side, which never gets onto the paper.
+  pushed_out: Few,     // This many sheets go into the tray as they are.
+  damage_depth: Few?,  // This far down the tray, a sheet is damaged.
+}
+
+// `ink` is what's printed on the sheet, as in "job=a front=4,1 back=2,3 staple".
+data Sheet { number: Int, ink: Text }
+
+// `restart` is the sheet to go back to if this one is lost.
+data Wanted { ink: Text, restart: Int }
+
+type Room {
+  state: State = State.new(),
+  capacity: Int,
+  wanted: List<Wanted> = [],
+  job_ends: List<Int> = [],
+  tray: List<Sheet> = [],  // This includes the sheets that were collected.
+  inside: List<Sheet> = [],
+  promised: List<Text> = [],  // what's left of the restart sequence
+  step: Int = 1,
+  acknowledged: Int = 0,
+  collected: Int = 0,
+}
+
+fn Room.ask(edit self, line: Str) -> Text {
+  match protocol.parse(line) {
+    :command(command) => run(edit @state, command)
+    :hello(shape) => call_in(edit @state, shape).1
+    :printer(command) => run_for_printer(edit @state, 1, command)
+    :query(_) => panic("the model has no queries")
+  }
+}
+
+fn number_in(word: Str) -> Int {
+  word.cut_last('=').1?.to_int() else panic("no number in {word}")
+}
+
+// ## What was asked for
+
+fn one_copy(kind: Kind, page_count: Int) -> List<Text> {
+  var pages: List<Text> = List.filled_by(page_count, i => "{i + 1}"), sheets = List<Text>()
+  multiple = match kind {
+    :one_sided => 1
+    :two_sided => 2
+    :booklet => 4
+  }
+
+  while pages.size % multiple != 0 { pages.push("blank") }
+
+  while not pages.is_empty() {
+    first = pages.remove(0)
+    sheets.push(match kind {
+      :one_sided => "only={first}"
+      :two_sided => "front={first} back={pages.remove(0)}"
+      :booklet => {
+        second = pages.remove(0)
+        outer = pages.split_off(pages.size - 2)
+        "front={outer[1]},{first} back={second},{outer[0]}"
+      }
+    })
+  }
+
+  sheets
+}
+
+fn Room.submit(edit self, order: Order) {
+  name = "job-{@job_ends.size}"
+  pages = order.pages + 1
+  copies = order.copies % 3 + 1
+  first = @wanted.size + 1
+  for _ in 0..copies {
+    set_start = @wanted.size + 1
+    sheets = one_copy(order.kind, pages)
+    for at, faces in sheets {
+      staple = if order.is_stapled and at == sheets.size - 1 { " staple" } else { "" }
+      restart = if order.is_stapled { set_start } else { set_start + at }
+      @wanted.push(Wanted { ink: "job={name} {faces}{staple}", restart })
+    }
+  }
+
+  @job_ends.push(@wanted.size)
+  finish = "{order.kind.name.replace("_", "-")}{if order.is_stapled { " stapled" } else { "" }}"
+  expect @ask("SUBMIT {name} {pages} {copies} {finish}") == "OK sheets={first}-{@wanted.size}"
+}
+
+// ## The printer
+
+// Returns false if there was no side to take.
+fn Room.take_side(edit self, is_printed: Bool = true) -> Bool {
+  line = @ask("NEXT {@step}")
+  if line == "WAIT" or line == "IDLE" { return false }
+  expect @ask("NEXT {@step}") == line
+  if not @promised.is_empty() { expect @promised.remove(0) == line }
+  @step += 1
+
+  words = line.words().list()
+  number = number_in(words[2])
+  ink = if is_printed { words[6..].join(" ") } else { "" }
+  if words[6].starts_with("back") {
+    at = @inside.find_where(sheet => not is_finished(sheet)) else panic("the loop is empty")
+    expect @inside[at].number == number
+    @inside[at].ink.add(" {ink}")
+  } else {
+    @inside.push(Sheet { number, ink: "{words[3]} {ink}" })
+    expect @inside.size <= @capacity
+  }
+
+  true
+}
+
+fn is_finished(sheet: Sheet) -> Bool { sheet.ink.contains("only=") or sheet.ink.contains("back=") }
+
+// Any finished sheet can come out, so one that was sent too early would overtake the loop.
+fn Room.land(edit self) {
+  if @inside.find_where(is_finished) is some(at) { @tray.push(@inside.remove(at)) }
+}
+
+fn Room.acknowledge(edit self) {
+  top = @tray.last()?.number else return
+  expect @ask("ACK {top}") == "OK"
+  @acknowledged = top
+}
+
+fn Room.collect(edit self) {
+  @collected = @job_ends.last_where(end => end <= @acknowledged) else return
+  expect @ask("COLLECT {@collected}") == "OK"
+}
+
+fn Room.jam(edit self, jam: Jam) {
+  if jam.takes_a_side { _ = @take_side(is_printed: false) }
+  for _ in 0..min(jam.pushed_out, @inside.size) { @tray.push(@inside.remove(0)) }
+
+  var report = "JAM {@tray.size}", first_lost = @acknowledged + 1
+  if jam.damage_depth is some(depth) and @tray.size - depth > @collected {
+    damaged = @tray.size - depth
+    @tray[damaged - 1].ink = "crumpled"
+    report.add(" damaged {damaged}")
+    first_lost = min(first_lost, damaged)
+  }
+
+  instructions = @ask(report)
+  expect @ask(report) == instructions
+  lines = instructions.lines()
+  @promised = lines.filter(line => line.starts_with("SIDE")).map(line => "{line}")
+  discarded = lines.filter(line => line.starts_with("DISCARD")).flat_map(line => @discard(line))
+
+  // The printer is empty, the tray is right, and no more was thrown away than had to be.
+  expect @inside.is_empty()
+  expect @tray.map(sheet => sheet.ink) == @wanted[..@tray.size].map(sheet => sheet.ink)
+  expect @tray.size + 1 == (@wanted.get(first_lost - 1)?.restart else first_lost)
+
+  // The sequence has every side of the discards, and no other.
+  resent = @promised.map(line => number_in(line.words().list()[2]))
+  expect resent.sorted() == discarded.flat_map(
+    number => List.filled(if @wanted[number - 1].ink.contains("only=") { 1 } else { 2 }, number)
+  )
+
+  for _ in 0..2 { expect @ask("CLEARED") == "OK" }
+  @step = 1
+  @acknowledged = @tray.size
+}
+
+// Follows one instruction, and returns the sheets that it named.
+fn Room.discard(edit self, line: Str) -> List<Int> {
+  ["DISCARD", place, range, _] = line.words().list() else panic("can't read {line}")
+  (first, last) = range.cut('-')
+  edit pile = if place == "tray" { @tray } else { @inside }
+  var numbers = List<Int>()
+  for number in number_in(first)..=(last?.to_int() else panic("can't read {line}")) {
+    _ = pile.remove(pile.find_where(sheet => sheet.number == number) else panic("it isn't there"))
+    numbers.push(number)
+  }
+
+  numbers
+}
+
+// ## Runs
+
+fn check_run(duplex: Int, capacity: Int, events: [Event]) {
+  var room = Room { capacity }
+  _ = room.ask("HELLO {capacity} {duplex}")
+  for event in events {
+    match event {
+      :submit(order) => room.submit(order)
+      :print(sides) => for _ in 0..sides { _ = room.take_side() }
+      :land(sheets) => for _ in 0..sheets { room.land() }
+      :acknowledge => room.acknowledge()
+      :collect => room.collect()
+      :jam(jam) => room.jam(jam)
+    }
+  }
+
+  // Each round has to bring out a sheet, or the printer is stuck.
+  for _ in 0..room.wanted.size - room.acknowledged {
+    while room.take_side() {}
+    room.land()
+    room.acknowledge()
+  }
+
+  expect room.tray.map(sheet => sheet.ink) == room.wanted.map(sheet => sheet.ink)
+  expect room.inside.is_empty() and room.promised.is_empty()
+  expect room.ask("NEXT {room.step}") == "IDLE"
+}
+
+test "whatever happens, the tray ends up with every sheet once and in order" (
+  duplex: Few,
+  spare: Few,
+  first: Order,
+  events: List<Event>,
+) {
+  check_run(duplex + 1, duplex + 1 + spare, [Event.submit(first)] + events)
+}
+
+test "a jam at any side of a mixed queue is recovered from, and so is another in the restart" {
+  is_stapled = each(true, false)
+  var events =
+    Kind.all.reversed().map(kind => Event.submit(Order { pages: 4, copies: 1, kind, is_stapled }))
+  events.push(:submit(Order { pages: 2, copies: 0, kind: :two_sided, is_stapled }))
+  for _ in 0..each(0..35) { events.extend([:acknowledge, :land(1), :print(1)]) }
+
+  jam = Jam {
+    takes_a_side: each(true, false),
+    pushed_out: each(0, 2),
+    damage_depth: each<Few?>(none, 3),
+  }
+
+  events.extend([:jam(jam), :print(4), :land(1), :acknowledge, :jam(jam)])
+  check_run(3, 5, events)
+}
