@@ -307,6 +307,70 @@ test "damage can be reported in a finished job, until that job is collected" {
   })
 }
 
+// ## Crashes and races
+
+// Sends a request while the server crashes, loses power or has a bad disk, at each write in turn.
+// Then it calls in again and repeats the request, as a printer would if it weren't sure. If the
+// first try got an answer, the second has to get the same.
+fn send_through_faults(request: Str) -> Text {
+  first_reply = simulate(() => send("printer", request))
+  expect send("again", "HELLO 3 2").starts_with("STATUS")
+  reply = send("again", request)
+  expect first_reply is "" | "ERR down" or first_reply == reply
+  reply
+}
+
+// Sheet 1 is in the tray, and sheets 2 and 3 have only their fronts.
+fn begin_report() {
+  _ = send("printer", "SUBMIT report 6 1 two-sided\nHELLO 3 2")
+  take_sides("printer", 4)
+  expect send("printer", "ACK 1") == "OK"
+}
+
+test "whatever fails, a job is queued once" {
+  with_server(() => {
+    expect send_through_faults("SUBMIT memo 3 1 one-sided") == "OK sheets=1-3"
+    expect send("again", "STATUS").contains(" requested=3 ")
+  })
+}
+
+test "whatever fails, no side is skipped or sent twice" {
+  with_server(() => {
+    begin_report()
+    expect send_through_faults("NEXT 5") == "SIDE 5 sheet=2 job=report copy=1/1 leaf=2/3 back=4"
+    expect send("again", "NEXT 6") == "SIDE 6 sheet=3 job=report copy=1/1 leaf=3/3 back=6"
+  })
+}
+
+test "whatever fails, a jam gets one set of instructions" {
+  with_server(() => {
+    begin_report()
+    expect send_through_faults("JAM 1")
+      .starts_with("RECOVERY keep=1\nDISCARD path sheets=2-3 one-side\n")
+  })
+}
+
+test "whatever fails, a cleared jam restarts once" {
+  with_server(() => {
+    begin_report()
+    expect send("printer", "JAM 1").starts_with("RECOVERY keep=1\n")
+    expect send_through_faults("CLEARED") == "OK"
+    expect send("again", "NEXT 1") == "SIDE 1 sheet=2 job=report copy=1/1 leaf=2/3 front=3"
+  })
+}
+
+test "when a job is collected just as its damage is reported, only one of the two is accepted" {
+  with_server(() => {
+    _ = send("printer", "SUBMIT note 1 1 one-sided\nHELLO 3 2\nNEXT 1\nACK 1")
+    (collection, jam) = simulate(
+      only: [],
+      () => tasks.all(() => send("ann", "COLLECT 1"), () => send("printer", "JAM 1 damaged 1")),
+    )
+    expect (collection == "OK" and jam == "ERR missing")
+      or (collection == "ERR jammed" and jam.starts_with("RECOVERY keep=0\n"))
+  })
+}
+
 // ## Connections
 
 test "a line that isn't a command closes the connection, and the lines after it aren't run" {
