@@ -86,7 +86,7 @@ test "the printer takes interleaved sides, across jobs, and no more than it hold
         > NEXT 1
         ERR hello
         > HELLO 3 2
-        STATUS running collected=0 stacked=0 fed=0 requested=0 next=1
+        STATUS running collected=0 stacked=0 fed=0 requested=0 next=1 shape=3,2
         > NEXT 1
         IDLE
         > SUBMIT report 5 1 two-sided stapled
@@ -120,7 +120,7 @@ test "the printer takes interleaved sides, across jobs, and no more than it hold
         > NEXT 8
         IDLE
         > STATUS
-        STATUS running collected=0 stacked=4 fed=4 requested=4 next=8
+        STATUS running collected=0 stacked=4 fed=4 requested=4 next=8 shape=3,2
         """,
     )
   )
@@ -135,7 +135,7 @@ test "a printer that lost a reply calls in again and gets the same side, and its
         > HELLO 4 2
         ERR busy
         > HELLO 3 2
-        STATUS running collected=0 stacked=0 fed=2 requested=3 next=3
+        STATUS running collected=0 stacked=0 fed=2 requested=3 next=3 shape=3,2
         > NEXT 2
         SIDE 2 sheet=2 job=memo copy=1/1 leaf=2/3 only=2
         > NEXT 1
@@ -212,7 +212,7 @@ test "nothing moves during a jam, and its instructions outlast a power failure" 
     power_loss()
     start([])
     expect send("after", "HELLO 3 2")
-      == "STATUS jammed collected=0 stacked=1 fed=2 requested=3 next=3"
+      == "STATUS jammed collected=0 stacked=1 fed=2 requested=3 next=3 shape=3,2"
     for request in ["NEXT 2", "NEXT 3", "ACK 2", "JAM 2", "HELLO 4 2"] {
       expect send("after", request) == "ERR jammed"
     }
@@ -301,7 +301,7 @@ test "damage can be reported in a finished job, until that job is collected" {
         > SUBMIT a 1 1 booklet
         OK sheets=6-6
         > STATUS
-        STATUS jammed collected=2 stacked=5 fed=5 requested=6 next=6
+        STATUS jammed collected=2 stacked=5 fed=5 requested=6 next=6 shape=5,2
         """,
     )
   })

@@ -14,7 +14,8 @@ pub fn status(state: State) -> Text {
   path = state.printer.path
   counts = "collected={state.collected} stacked={path.stacked} fed={path.fed}"
   condition = if state.printer.jam is none { "running" } else { "jammed" }
-  "STATUS {condition} {counts} requested={state.requested} next={state.printer.steps + 1}"
+  printer = "next={state.printer.steps + 1} shape={path.shape.capacity},{path.shape.duplex}"
+  "STATUS {condition} {counts} requested={state.requested} {printer}"
 }
 
 pub fn recovery(state: State) -> Text {
