@@ -75,6 +75,8 @@ pub fn Printer.acknowledge(edit self, sheet: SheetNumber) {
     if is_tracked(pile, old @path) { is_tracked(pile, @path) }
   }
 
+  claim if succeeds { @path.stacked == max(old @path.stacked, sheet) }
+
   @check_not_jammed()
   @path.acknowledge(sheet)
 }
@@ -89,6 +91,8 @@ pub fn Printer.check_not_jammed(self) {
 // someone may be following them.
 pub fn Printer.report_jam(edit self, report: Report, job: Job?) {
   claim @path == old @path
+  claim if old @jam is not none { @jam == old @jam }
+  claim if succeeds and old @jam is none { @jam == recovery.plan(@path, report, job) }
 
   if @jam is some(jam) and jam.report == report { return }
   @check_not_jammed()

@@ -34,6 +34,8 @@ pub data Discard { place: Place, first: Int, last: Int, reason: Reason }
 
 // The first sheet that isn't known to be whole, undamaged and in the tray.
 pub fn Report.first_lost(self, path: Path) -> Int {
+  claim result == min(path.stacked + 1, @damaged else path.stacked + 1)
+
   if @damaged is some(sheet) and sheet <= path.stacked { sheet } else { path.stacked + 1 }
 }
 
