@@ -20,3 +20,18 @@
 5. Every page is in each copy once, and reads in order, even when a booklet is folded.
 6. The printer is never given more sheets than it holds, and is never left stuck.
 7. A lost reply, a second connection or a crash of the server doesn't lose or double a sheet.
+
+## Other rules
+- Jobs print in the order that they arrive, and can't be canceled.
+- Copies are collated, and each starts on a new sheet.
+- A two-sided sheet with a blank back still goes round the duplex loop, and that back is sent.
+- A booklet is one folded signature, padded at its end to a multiple of four pages.
+- A one-sided sheet isn't fed until the duplex loop is empty.
+- After a jam, no new sheet is begun until the discarded ones have all their sides again.
+- The printer can't change its shape while it's jammed, holds sheets or has discards to redo.
+- A dropped connection isn't a jam. The printer calls in again and goes on.
+- A jam's instructions never change. To report more damage, clear that jam and report another.
+- Damage to a sheet that wasn't acknowledged is listed as `unacknowledged` or `one-side`.
+- Damage can't be reported in a collected job, and nothing can be collected during a jam.
+- The same ticket under the same name is the same job. Once that's collected, the name is free.
+- A connection is closed after ten silent minutes, `ERR down`, or a line that isn't a command.

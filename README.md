@@ -1,3 +1,96 @@
 # Paper Jam Recovery Spool
 
-A TCP print spool that lays pages onto sheets, and works out what to discard and resend after a jam.
+A TCP print spool for testing jam recovery. It lays the pages of one-sided, two-sided and booklet jobs onto sheets, and feeds their sides to an invented printer that has several sheets moving at once. After a jam, it says which sheets to throw away and which sides it will resend.
+
+    stet build
+    tmp/main --listen 127.0.0.1:9100 --data data
+
+The spool is saved in the `--data` folder, so use a new folder for a fresh start. There's no sign-in: anyone who can reach the port can submit jobs or act as the printer.
+
+## An example
+Connect with any line client, such as `nc 127.0.0.1 9100`, and type the lines that are marked `>`. Here a stapled booklet of three sheets jams, with one sheet in the tray.
+
+    > SUBMIT zine 11 1 booklet stapled
+    OK sheets=1-3
+    > HELLO 4 2
+    STATUS running collected=0 stacked=0 fed=0 requested=3 next=1 shape=4,2
+    > NEXT 1
+    SIDE 1 sheet=1 job=zine copy=1/1 leaf=1/3 front=blank,1
+    > NEXT 2
+    SIDE 2 sheet=2 job=zine copy=1/1 leaf=2/3 front=10,3
+    > NEXT 3
+    SIDE 3 sheet=1 job=zine copy=1/1 leaf=1/3 back=2,11
+    > ACK 1
+    OK
+    > JAM 1
+    RECOVERY keep=0
+    DISCARD tray sheets=1-1 spoiled-set
+    DISCARD path sheets=2-2 one-side
+    RESEND sheets=1-2
+    SIDE 1 sheet=1 job=zine copy=1/1 leaf=1/3 front=blank,1
+    SIDE 2 sheet=2 job=zine copy=1/1 leaf=2/3 front=10,3
+    SIDE 3 sheet=1 job=zine copy=1/1 leaf=1/3 back=2,11
+    SIDE 4 sheet=2 job=zine copy=1/1 leaf=2/3 back=4,9
+    END
+    > CLEARED
+    OK
+    > NEXT 1
+    SIDE 1 sheet=1 job=zine copy=1/1 leaf=1/3 front=blank,1
+
+## The printer
+There's one printer. It holds `capacity` sheets, of which `duplex` can be waiting for their backs. It takes fronts until that loop is full, and then alternates, so a loop of three gives F1 F2 F3 B1 F4 B2 and so on. No sheet overtakes another, and each job follows the last with no gap.
+
+Sheets are numbered from 1 across all jobs, in the order that they belong in the tray. A sheet keeps its number when it's redone.
+
+## The protocol
+A request is one line of up to 256 bytes. A reply is one line too, except that a recovery runs to `END`.
+
+| Anyone can send | To |
+|-|-|
+| `SUBMIT name pages copies layout [stapled]` | Queue a job. The layout is `one-sided`, `two-sided` or `booklet`. A name has up to 64 letters, digits, `-`, `_` and `.`. Pages and copies go up to 100,000 |
+| `SHEET n` | See what goes on a sheet |
+| `STATUS` | See whether the printer is `running` or `jammed`, the last sheet that was `collected`, acknowledged (`stacked`), `fed` and `requested`, and the printer's `next` step and `shape` |
+| `RECOVERY` | See the instructions for the current jam |
+| `COLLECT n` | Take the finished jobs up to sheet n, which has to end one, out of the tray. The spool holds 10,000 jobs that aren't collected |
+
+| The printer sends | To |
+|-|-|
+| `HELLO capacity duplex` | Call in, with 1 ≤ duplex ≤ capacity ≤ 1,000. This takes over from any earlier connection, and gets a `STATUS` line |
+| `NEXT step` | Take a side. Steps count from 1, and from 1 again after a jam. The reply is `SIDE`, or `WAIT` until a sheet is acknowledged, or `IDLE` if there's no work. After those two, ask for the same step again |
+| `ACK n` | Say that every sheet up to n is whole and in the tray |
+| `JAM top [damaged n]` | Report a jam. `top` is the last sheet that reached the tray in any condition, or 0 if none ever has. n is the lowest damaged sheet in the tray |
+| `CLEARED` | Say that the discards have been removed |
+
+In a `SIDE` line, `leaf` is the sheet's place in its copy. Then comes `only`, `front` or `back`, with that face's pages from left to right. `staple` marks the last side of a stapled set.
+
+A recovery gives the last sheet to `keep`. Each `DISCARD` names some sheets, whether they're in the `tray` or the paper `path`, and why they have to go:
+
+| Reason | The sheets |
+|-|-|
+| `one-side` | never got their backs |
+| `unacknowledged` | had all their sides sent, but may not have been printed |
+| `damaged` | were reported as damaged |
+| `above-damage` | lie above a damaged sheet, so they'd be out of order |
+| `spoiled-set` | are the start of a stapled set that lost a later sheet |
+
+`RESEND` names the sheets that will be redone. The `SIDE` lines after it are the restart sequence, which is what `NEXT` will give after `CLEARED`. At most 1,000 are listed, and `MORE` says that the sequence goes on.
+
+A refused request gets `ERR` and a word, which src/refusal.stet explains, and changes nothing. `ERR down` means that the server is full or couldn't save, and the request may or may not have taken effect. After that or a lost reply, connect again, say `HELLO` if you're the printer, and repeat the request. That's safe, except that a job which has since been collected would be queued anew.
+
+## What's proved
+These hold of the functions that lay out pages, track the printer and plan a recovery.
+- Once the listed discards are removed, what's left is every sheet up to the restart, once each, whole and in order. That supposes a printer that prints each side it takes once, and keeps its sheets in order.
+- No sheet is kept unless all its sides were sent, it was acknowledged, and it's below any damage. A sheet that's redone begins with its first side.
+- A stapled set that lost a sheet restarts from its first sheet. Nothing below that set is discarded, and without staples, nothing below the first lost sheet is.
+- Each page is printed once in a copy, where a reader would look for it, and blanks come only at the end.
+- The printer is never given more sheets than it holds. It's only told to wait when it's full and has a finished sheet to acknowledge.
+- Asking for a step again moves no paper.
+
+These are checked on every change, and nothing is saved if one is broken: jobs follow each other and never change, only requested sheets are fed, an acknowledged sheet is only redone after a jam, and a collected one never is.
+
+The rest is only tested. That includes counting a job's sheets, finding a sheet's job, the text of requests and replies, the reason for each discard, that the restart sequence is what `NEXT` then gives, that every job gets finished, and surviving crashes and second connections. Many of those are tried against a model printer that jams at random, in src/commands.tests.
+
+## The code
+- **layout.stet** and **job.stet** put pages on sheets, and **path.stet** orders their sides.
+- **recovery.stet** picks the discards, and **printer.stet** handles steps and jams. Their claims are about the real paper, which **paper.stet** describes.
+- **state.stet** is what's saved. **talk.stet** serves a connection, by way of **protocol.stet**, **commands.stet** and **replies.stet**.
