@@ -54,8 +54,4 @@ pub proof fn discards_take_the_top(pile: [Paper], path: Path, discards: [Discard
   claim is_perfect(without(pile, discards), kept)
 
   prove pile == pile[..kept] + pile[kept..]
-
-  filter_join(pile[..kept], pile[kept..], paper => not is_listed(paper.sheet, discards))
-  filter_all(pile[..kept], paper => not is_listed(paper.sheet, discards))
-  filter_none(pile[kept..], paper => not is_listed(paper.sheet, discards))
 }
