@@ -9,6 +9,8 @@
   reports the jam.
 - **Can an acknowledged sheet turn out to be damaged?** Here it can. The sheets above it are then
   redone too, even those of later jobs, since nobody is asked to slip a sheet into the pile.
+- **What does a jam during a restart resend?** Here it resends its own discards, and those of
+  earlier jams that haven't been redone. So `RESEND` can name sheets that its `DISCARD` lines don't.
 - **Should jobs outlive the server?** Here they do, since a lost job would be missing from the tray.
 
 ## Rules that must always hold
@@ -27,8 +29,8 @@
 - A two-sided sheet with a blank back still goes round the duplex loop, and that back is sent.
 - A booklet is one folded signature, padded at its end to a multiple of four pages.
 - A one-sided sheet isn't fed until the duplex loop is empty.
-- After a jam, no new sheet is begun until the discarded ones have all their sides again.
-- The printer can't change its shape while it's jammed, holds sheets or has discards to redo.
+- No new sheet is begun until the discards of every jam so far have all their sides again.
+- The printer can't change its shape while it's jammed, holds sheets or has any jam's discards to redo.
 - A dropped connection isn't a jam. The printer calls in again and goes on.
 - A jam's instructions never change. To report more damage, clear that jam and report another.
 - Damage to a sheet that wasn't acknowledged is listed as `unacknowledged` or `one-side`.

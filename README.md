@@ -73,7 +73,7 @@ A recovery gives the last sheet to `keep`. Each `DISCARD` names some sheets, whe
 | `above-damage` | lie above a damaged sheet, so they'd be out of order |
 | `spoiled-set` | are the start of a stapled set that lost a later sheet |
 
-`RESEND` names the sheets that will be redone. The `SIDE` lines after it are the restart sequence, which is what `NEXT` will give after `CLEARED`. At most 1,000 are listed, and `MORE` says that the sequence goes on.
+`RESEND` names the sheets that will be redone, including any that an earlier jam cost and that haven't been begun again. The `SIDE` lines after it are the restart sequence, which is what `NEXT` will give after `CLEARED`. At most 1,000 are listed, and `MORE` says that the sequence goes on.
 
 A refused request gets `ERR` and a word, which src/refusal.stet explains, and changes nothing. `ERR down` means that the server is full or couldn't save, and the request may or may not have taken effect. After that or a lost reply, connect again, say `HELLO` if you're the printer, and repeat the request. That's safe, except that a job which has since been collected would be queued anew.
 

@@ -34,6 +34,7 @@ type Room {
   tray: List<Sheet> = [],  // This includes the sheets that were collected.
   inside: List<Sheet> = [],
   promised: List<Text> = [],  // what's left of the restart sequence
+  owed: Set<Int> = Set(),  // the sheets that were thrown away, and don't have all their sides again
   step: Int = 1,
   acknowledged: Int = 0,
   collected: Int = 0,
@@ -122,6 +123,8 @@ fn Room.take_side(edit self, is_printed: Bool = true) -> Bool {
     expect @inside.size <= @capacity
   }
 
+  expect @owed.is_empty() or @owed.has(number)
+  if not words[6].starts_with("front") { @owed.swap_remove(number) }
   true
 }
 
@@ -166,11 +169,15 @@ fn Room.jam(edit self, jam: Jam) {
   expect @tray.map(sheet => sheet.ink) == @wanted[..@tray.size].map(sheet => sheet.ink)
   expect @tray.size + 1 == (@wanted.get(first_lost - 1)?.restart else first_lost)
 
-  // The sequence has every side of the discards, and no other.
+  // The sequence has every side of these discards and of any that an earlier jam left to redo,
+  // and no other.
+  @owed.extend(discarded)
   resent = @promised.map(line => number_in(line.words().list()[2]))
-  expect resent.sorted() == discarded.flat_map(
-    number => List.filled(if @wanted[number - 1].ink.contains("only=") { 1 } else { 2 }, number)
-  )
+  expect resent.sorted() == @owed.keys()
+    .sorted()
+    .flat_map(
+      number => List.filled(if @wanted[number - 1].ink.contains("only=") { 1 } else { 2 }, number)
+    )
 
   for _ in 0..2 { expect @ask("CLEARED") == "OK" }
   @step = 1
@@ -241,6 +248,6 @@ test "a jam at any side of a mixed queue is recovered from, and so is another in
     damage_depth: each<Few?>(none, 3),
   }
 
-  events.extend([:jam(jam), :print(4), :land(1), :acknowledge, :jam(jam)])
+  events.extend([:jam(jam), :print(each<Few>(0, 1, 4)), :land(1), :acknowledge, :jam(jam)])
   check_run(3, 5, events)
 }

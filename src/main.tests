@@ -203,6 +203,31 @@ test "a jam in a stapled booklet restarts its set, and the printer gets the side
   })
 }
 
+test "a jam during a restart still owes the sheets of the jam before it" {
+  with_server(() => {
+    _ = send("printer", "SUBMIT a 12 1 two-sided\nHELLO 4 3")
+    take_sides("printer", 3)
+    _ = send("printer", "JAM 0\nCLEARED")
+    redone = each(0, 1)
+    take_sides("printer", redone)
+
+    discards = if redone == 1 { "DISCARD path sheets=1-1 one-side\n" } else { "" }
+    sides = """
+      SIDE 1 sheet=1 job=a copy=1/1 leaf=1/6 front=1
+      SIDE 2 sheet=2 job=a copy=1/1 leaf=2/6 front=3
+      SIDE 3 sheet=3 job=a copy=1/1 leaf=3/6 front=5
+      SIDE 4 sheet=1 job=a copy=1/1 leaf=1/6 back=2
+      SIDE 5 sheet=2 job=a copy=1/1 leaf=2/6 back=4
+      SIDE 6 sheet=3 job=a copy=1/1 leaf=3/6 back=6
+      """
+    expect send("printer", "JAM 0") == "RECOVERY keep=0\n{discards}RESEND sheets=1-3\n{sides}\nEND"
+    expect send("printer", "CLEARED") == "OK"
+    expect send("printer", "HELLO 2 1") == "ERR busy"
+    expect send("printer", List.filled_by(6, i => "NEXT {i + 1}").join("\n")) == sides
+    expect send("printer", "NEXT 7") == "SIDE 7 sheet=4 job=a copy=1/1 leaf=4/6 front=7"
+  })
+}
+
 test "nothing moves during a jam, and its instructions outlast a power failure" {
   with_server(() => {
     _ = send("before", "SUBMIT memo 3 1 one-sided\nHELLO 3 2\nNEXT 1\nNEXT 2\nACK 1")

@@ -32,13 +32,23 @@ pub type Path {
   pub readonly stacked: Size = 0,    // the last sheet that was acknowledged
   pub readonly printed: Size = 0,    // the last sheet whose sides were all sent
   pub readonly fed: Size = 0,        // the last sheet whose first side was sent
-  pub readonly discarded: Size = 0,  // the last sheet that the latest jam cost
+  pub readonly discarded: Size = 0,  // the last sheet that any jam has cost
 }
   // A sheet is only counted as in the tray once all of its sides have been sent.
   claim @stacked <= @printed <= @fed
 
-  // After a jam, no new sheet is begun until those that it cost have all their sides again.
+  // No discarded sheet is forgotten, however many jams follow.
+  claim every method {
+    @discarded >= old @discarded and (@fed >= old @fed or @discarded >= old @fed)
+  }
+
+  // No new sheet is begun until every discarded one has all its sides again.
   claim @fed <= @discarded or @printed >= @discarded
+
+  // The shape only changes when every sheet that was ever begun is in the tray.
+  claim every method {
+    @shape == old @shape or old @stacked >= max(old @fed, old @discarded)
+  }
 
   // The printer is never given more than it holds, and nor is its loop.
   claim @fed - @stacked <= @shape.capacity and @fed - @printed <= @shape.duplex
@@ -47,9 +57,12 @@ pub Path is store.Row
 
 pub fn Path.new() -> Path { Path {} }
 
+// The last sheet that was ever begun. During a restart, that's later than `fed`.
+pub fn Path.last_begun(self) -> Size { max(@fed, @discarded) }
+
 pub fn Path.reshape(edit self, shape: Shape) {
   if shape == @shape { return }
-  if @stacked < max(@fed, @discarded) { fail Refusal.busy }
+  if @stacked < @last_begun() { fail Refusal.busy }
   @shape = shape
 }
 
@@ -121,7 +134,8 @@ pub fn Path.acknowledge(edit self, sheet: SheetNumber) {
 pub fn Path.restart_after(edit self, kept: Size) {
   proved require kept <= @stacked
 
-  claim @stacked == kept and @printed == kept and @fed == kept and @discarded == old @fed
+  claim @stacked == kept and @printed == kept and @fed == kept and @shape == old @shape
+  claim @discarded == max(old @fed, old @discarded)
 
-  self = Path { shape: @shape, stacked: kept, printed: kept, fed: kept, discarded: @fed }
+  self = Path { shape: @shape, stacked: kept, printed: kept, fed: kept, discarded: @last_begun() }
 }

@@ -26,7 +26,8 @@ pub fn recovery(state: State) -> Text {
     lines.push("DISCARD {run.place.name} sheets={run.first}-{run.last} {run.reason.word}")
   }
 
-  if jam.kept < path.fed { lines.push("RESEND sheets={jam.kept + 1}-{path.fed}") }
+  last = path.last_begun()
+  if jam.kept < last { lines.push("RESEND sheets={jam.kept + 1}-{last}") }
   sequence = state.restart_sequence(max_listed_sides + 1)
   for index, resent in sequence.first_items(max_listed_sides) {
     lines.push(side(state, index + 1, resent))
