@@ -34,6 +34,19 @@ pub fn Printer.call_in(edit self, shape: Shape) {
     if is_tracked(pile, old @path) { is_tracked(pile, @path) }
   }
 
+  // A printer can always call in as it was, and in a new shape once it has nothing left to finish.
+  claim if shape == old @path.shape {
+    succeeds
+  } else if @jam is not none {
+    fails :jammed
+  } else if @path.stacked < max(@path.fed, @path.discarded) {
+    fails :busy
+  } else {
+    succeeds
+  }
+
+  claim if succeeds { @path.shape == shape and @calls == old @calls + 1 } else { self == old self }
+
   if shape != @path.shape { @check_not_jammed() }
   @path.reshape(shape)
   @calls += 1
@@ -53,6 +66,31 @@ pub fn Printer.take_side(edit self, step: Step, upcoming: Upcoming) -> Offer {
   // **Retries.** Only the next step moves any paper, and asking again gets the same side.
   claim if step != old @steps + 1 { self == old self }
   claim if succeeds and result is :side(side) { @steps == step and @last_side == side }
+
+  // **Never stuck.** Outside a jam, the next step is always answered, and so is the last one until
+  // its sheet is acknowledged.
+  spec is_next = step == old @steps + 1
+  spec is_repeat = step == old @steps and (old @last_side?.sheet else 0) > old @path.stacked
+  claim if old @jam is not none {
+    fails :jammed
+  } else if is_next {
+    succeeds
+  } else if is_repeat {
+    succeeds and result is :side(_)
+  } else {
+    fails :step
+  }
+
+  // It only waits when it's full and has a finished sheet to acknowledge.
+  claim if succeeds and result is :wait {
+    @path.fed - @path.stacked == @path.shape.capacity and @path.stacked < @path.printed
+  }
+
+  claim if succeeds and is_next {
+    (result is :idle) == (upcoming is :nothing and old @path.printed == old @path.fed)
+  }
+
+  claim if fails or result is not :side(_) { self == old self }
 
   @check_not_jammed()
   if step == @steps and @last_side is some(side) and side.sheet > @path.stacked {
@@ -75,7 +113,16 @@ pub fn Printer.acknowledge(edit self, sheet: SheetNumber) {
     if is_tracked(pile, old @path) { is_tracked(pile, @path) }
   }
 
-  claim if succeeds { @path.stacked == max(old @path.stacked, sheet) }
+  // Outside a jam, any sheet whose sides were all sent can be acknowledged.
+  claim if old @jam is not none {
+    fails :jammed
+  } else if sheet > old @path.printed {
+    fails :unfinished
+  } else {
+    succeeds
+  }
+
+  claim if succeeds { @path.stacked == max(old @path.stacked, sheet) } else { self == old self }
 
   @check_not_jammed()
   @path.acknowledge(sheet)
@@ -93,6 +140,19 @@ pub fn Printer.report_jam(edit self, report: Report, job: Job?) {
   claim @path == old @path
   claim if old @jam is not none { @jam == old @jam }
   claim if succeeds and old @jam is none { @jam == recovery.plan(@path, report, job) }
+
+  // Any report that could be true is accepted, and so is a repeat of it.
+  claim if old @jam is some(jam) {
+    if jam.report == report { succeeds } else { fails :jammed }
+  } else if not report.is_possible(@path) {
+    fails :impossible
+  } else if job is none and report.first_lost(@path) <= @path.fed {
+    fails :missing
+  } else {
+    succeeds
+  }
+
+  claim if fails { self == old self }
 
   if @jam is some(jam) and jam.report == report { return }
   @check_not_jammed()
@@ -112,7 +172,9 @@ pub fn Printer.clear_jam(edit self) {
     }
   }
 
-  claim if old @jam is none { self == old self }
+  // A repeat does nothing, and is accepted until the printer takes another side.
+  claim if old @jam is none { self == old self and succeeds == (@steps == 0) }
+  claim if succeeds { @steps == 0 }
 
   jam = @jam else {
     if @steps > 0 { fail Refusal.running }

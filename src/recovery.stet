@@ -32,6 +32,11 @@ pub table Reason | word: Str {
 // A run of sheets to throw away, including both ends.
 pub data Discard { place: Place, first: Int, last: Int, reason: Reason }
 
+// The tray has every sheet that was acknowledged, none that wasn't fed, and the damaged one.
+pub spec fn Report.is_possible(self, path: Path) -> Bool {
+  path.stacked <= @top <= path.fed and (@damaged else 0) <= @top
+}
+
 // The first sheet that isn't known to be whole, undamaged and in the tray.
 pub fn Report.first_lost(self, path: Path) -> Int {
   claim result == min(path.stacked + 1, @damaged else path.stacked + 1)
@@ -44,9 +49,7 @@ pub fn plan(path: Path, report: Report, job: Job?) -> Recovery {
   require job is not some(owner) or owner.has_sheet(report.first_lost(path))
 
   spec lost = report.first_lost(path)
-  spec is_possible =
-    path.stacked <= report.top <= path.fed and (report.damaged else 0) <= report.top
-  claim succeeds == (is_possible and (job is not none or lost > path.fed))
+  claim succeeds == (report.is_possible(path) and (job is not none or lost > path.fed))
 
   // No sheet is kept unless it was acknowledged, and is below any damage.
   claim if succeeds { result.report == report and result.kept <= path.stacked }
