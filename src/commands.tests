@@ -113,7 +113,7 @@ fn Room.take_side(edit self, is_printed: Bool = true) -> Bool {
 
   words = line.words().list()
   number = number_in(words[2])
-  ink = if is_printed { words[6..].join(" ") } else { "" }
+  ink = if is_printed { words[6..].join(" ") } else { "{words[6].cut('=').0}=unprinted" }
   if words[6].starts_with("back") {
     at = @inside.find_where(sheet => not is_finished(sheet)) else panic("the loop is empty")
     expect @inside[at].number == number
@@ -153,7 +153,7 @@ fn Room.jam(edit self, jam: Jam) {
   var report = "JAM {@tray.size}", first_lost = @acknowledged + 1
   if jam.damage_depth is some(depth) and @tray.size - depth > @collected {
     damaged = @tray.size - depth
-    @tray[damaged - 1].ink = "crumpled"
+    @tray[damaged - 1].ink.add(" crumpled")
     report.add(" damaged {damaged}")
     first_lost = min(first_lost, damaged)
   }
@@ -162,7 +162,8 @@ fn Room.jam(edit self, jam: Jam) {
   expect @ask(report) == instructions
   lines = instructions.lines()
   @promised = lines.filter(line => line.starts_with("SIDE")).map(line => "{line}")
-  discarded = lines.filter(line => line.starts_with("DISCARD")).flat_map(line => @discard(line))
+  discarded =
+    lines.filter(line => line.starts_with("DISCARD")).flat_map(line => @discard(line, first_lost))
 
   // The printer is empty, the tray is right, and no more was thrown away than had to be.
   expect @inside.is_empty()
@@ -185,17 +186,26 @@ fn Room.jam(edit self, jam: Jam) {
 }
 
 // Follows one instruction, and returns the sheets that it named.
-fn Room.discard(edit self, line: Str) -> List<Int> {
-  ["DISCARD", place, range, _] = line.words().list() else panic("can't read {line}")
+fn Room.discard(edit self, line: Str, first_lost: Int) -> List<Int> {
+  ["DISCARD", place, range, reason] = line.words().list() else panic("can't read {line}")
   (first, last) = range.cut('-')
   edit pile = if place == "tray" { @tray } else { @inside }
   var numbers = List<Int>()
   for number in number_in(first)..=(last?.to_int() else panic("can't read {line}")) {
-    _ = pile.remove(pile.find_where(sheet => sheet.number == number) else panic("it isn't there"))
+    at = pile.find_where(sheet => sheet.number == number) else panic("it isn't there")
+    expect reason == fault_of(pile.remove(at), @acknowledged, first_lost)
     numbers.push(number)
   }
 
   numbers
+}
+
+// Why a sheet has to go. A side counts once it's taken, even if it never got onto the paper.
+fn fault_of(sheet: Sheet, acknowledged: Int, first_lost: Int) -> Text {
+  if not is_finished(sheet) { return "one-side" }
+  if sheet.number > acknowledged { return "unacknowledged" }
+  if sheet.ink.contains("crumpled") { return "damaged" }
+  if sheet.number > first_lost { "above-damage" } else { "spoiled-set" }
 }
 
 // ## Runs

@@ -29,6 +29,19 @@ pub table Reason | word: Str {
   one_side       | "one-side"        // Its back was never sent.
 }
 
+// What each reason tells an engineer about a sheet. Just one is true of any sheet that was fed.
+// A good sheet is only discarded with the rest of its stapled set, as `plan` claims.
+pub spec fn Reason.is_true_of(self, sheet: Int, path: Path, report: Report) -> Bool {
+  is_acknowledged = sheet <= path.stacked
+  match self {
+    :spoiled_set => is_acknowledged and (report.damaged is not some(lowest) or sheet < lowest)
+    :damaged => is_acknowledged and report.damaged is some(lowest) and sheet == lowest
+    :above_damage => is_acknowledged and report.damaged is some(lowest) and sheet > lowest
+    :unacknowledged => not is_acknowledged and sheet <= path.printed
+    :one_side => path.printed < sheet <= path.fed
+  }
+}
+
 // A run of sheets to throw away, including both ends.
 pub data Discard { place: Place, first: Int, last: Int, reason: Reason }
 
@@ -102,9 +115,18 @@ pub fn Recovery.discards(self, path: Path) -> List<Discard> {
       and if run.place is :tray { run.last <= @report.top } else { run.first > @report.top }
   }
 
+  // **Reasons.** A run's reason is true of every sheet in it.
+  claim every run in result {
+    every sheet in run.first..run.last + 1 { run.reason.is_true_of(sheet, path, @report) }
+  }
+
+  // The runs go from the bottom of the pile up.
+  claim every at in 1..result.size { result[at].first == result[at - 1].last + 1 }
+
   var runs = List<Discard>(), done: Int = @kept
   while done < path.fed {
     invariant @kept <= done and (done == @kept or done <= path.fed)
+    invariant runs.size == 0 or runs[runs.size - 1].last == done
     invariant every sheet: Int {
       runs.count(run => run.first <= sheet <= run.last) == if @kept < sheet <= done { 1 } else { 0 }
     }
