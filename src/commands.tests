@@ -29,6 +29,7 @@ data Wanted { ink: Text, restart: Int }
 type Room {
   state: State = State.new(),
   capacity: Int,
+  duplex: Int,
   wanted: List<Wanted> = [],
   job_ends: List<Int> = [],
   tray: List<Sheet> = [],  // This includes the sheets that were collected.
@@ -103,9 +104,26 @@ fn Room.submit(edit self, order: Order) {
 
 // ## The printer
 
+// How the reply to NEXT should begin. A sheet is begun whenever the loop lets it, and otherwise the
+// oldest in the loop gets its back.
+fn Room.due(self) -> Text {
+  in_loop = @inside.filter(sheet => not is_finished(sheet))
+  next = @tray.size + @inside.size + 1
+  if @wanted.get(next - 1) is some(wanted) and (@owed.is_empty() or @owed.has(next)) {
+    fits = if wanted.ink.contains("only=") { in_loop.is_empty() } else { in_loop.size < @duplex }
+    is_full = next - 1 - @acknowledged == @capacity  // The spool can't see a sheet land.
+    if fits {
+      return if is_full { "WAIT" } else { "SIDE {@step} sheet={next} " }
+    }
+  }
+
+  if in_loop.first() is some(oldest) { "SIDE {@step} sheet={oldest.number} " } else { "IDLE" }
+}
+
 // Returns false if there was no side to take.
 fn Room.take_side(edit self, is_printed: Bool = true) -> Bool {
   line = @ask("NEXT {@step}")
+  expect line.starts_with(@due())
   if line == "WAIT" or line == "IDLE" { return false }
   expect @ask("NEXT {@step}") == line
   if not @promised.is_empty() { expect @promised.remove(0) == line }
@@ -211,7 +229,7 @@ fn fault_of(sheet: Sheet, acknowledged: Int, first_lost: Int) -> Text {
 // ## Runs
 
 fn check_run(duplex: Int, capacity: Int, events: [Event]) {
-  var room = Room { capacity }
+  var room = Room { capacity, duplex }
   _ = room.ask("HELLO {capacity} {duplex}")
   for event in events {
     match event {

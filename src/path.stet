@@ -8,6 +8,7 @@
 import server/store
 import ./job { SheetNumber }
 import ./layout { Face }
+import ./order { interleaved, Turn, turn_of }
 import ./refusal { Refusal }
 
 const max_capacity = 1_000
@@ -21,6 +22,15 @@ pub data Side { sheet: SheetNumber, face: Face }
 
 // What the queue has as the first sheet that isn't begun.
 pub type Upcoming = nothing | one_sided | two_sided
+
+// `queue` says whether each sheet that isn't begun is two-sided.
+pub spec fn Upcoming.begins(self, queue: [Bool]) -> Bool {
+  match self {
+    :nothing => queue.size == 0
+    :one_sided => queue.size > 0 and not queue[0]
+    :two_sided => queue.size > 0 and queue[0]
+  }
+}
 
 pub type Offer =
   | side(Side)
@@ -85,6 +95,11 @@ fn Path.due_side(self, upcoming: Upcoming) -> Side? {
   }
 }
 
+// The sides that finish the sheets in the loop, and those of `queue` after them.
+pub spec fn Path.sides_for(self, queue: [Bool]) -> [Turn] {
+  interleaved(@printed, @fed, queue, @shape.duplex)
+}
+
 pub fn Path.take_side(edit self, upcoming: Upcoming) -> Offer {
   claim @stacked == old @stacked and @shape == old @shape and @discarded == old @discarded
   claim if result is not :side(_) { self == old self }
@@ -102,6 +117,17 @@ pub fn Path.take_side(edit self, upcoming: Upcoming) -> Offer {
         and @fed == old @fed + 1
         and @printed == @fed
         and @printed == old @printed + 1
+    }
+  }
+
+  // **Order.** This is the first side of the interleaved order, and the others are still to come.
+  // During a restart, the queue ends with the last discarded sheet.
+  spec is_ending_restart = old @printed < old @discarded and old @fed == old @discarded
+  claim if result is :side(side) {
+    every queue: [Bool] {
+      if (if is_ending_restart { queue.size == 0 } else { upcoming.begins(queue) }) {
+        (old self).sides_for(queue) == [turn_of(side)] + @sides_for(queue[@fed - old @fed..])
+      }
     }
   }
 
