@@ -31,7 +31,7 @@ pub fn run_for_printer(edit state: State, call: Size, command: PrinterCommand) -
 
   match command {
     :next(step) => match state.printer.take_side(step, state.upcoming(state.printer.path)) {
-      :side(side) => replies.side(state, step, side)
+      :side(side) => replies.side(step, state.imprint_of(side))
       :wait => "WAIT"
       :idle => "IDLE"
     }

@@ -21,29 +21,42 @@ pub data Ticket {
   is_stapled: Bool,
 }
 
+pub fn Ticket.sheets_per_set(self) -> PageCount {
+  claim (result - 1) * @layout.pages_per_sheet < @pages <= result * @layout.pages_per_sheet
+
+  @layout.sheets_for(@pages)
+}
+
 pub data Job { ticket: Ticket, first_sheet: SheetNumber }
 
-pub fn Job.sheets_per_set(self) -> PageCount { @ticket.layout.sheets_for(@ticket.pages) }
+// Each copy is whole before the next one begins.
+pub spec fn Job.sheet_at(self, set: Int, leaf: Int) -> Int {
+  @first_sheet + (set - 1) * @ticket.sheets_per_set() + (leaf - 1)
+}
 
-pub fn Job.last_sheet(self) -> Int { @first_sheet + @sheets_per_set() * @ticket.copies - 1 }
+pub fn Job.last_sheet(self) -> Int {
+  claim result == @sheet_at(@ticket.copies, @ticket.sheets_per_set()) and result >= @first_sheet
+
+  @first_sheet + @ticket.sheets_per_set() * @ticket.copies - 1
+}
 
 pub fn Job.has_sheet(self, sheet: Int) -> Bool { @first_sheet <= sheet <= @last_sheet() }
 
 // Where a sheet comes in its job. Both count from 1.
 pub data Position { set: CopyCount, leaf: PageCount }
 
+pub spec fn Job.is_at(self, sheet: Int, position: Position) -> Bool {
+  position.set <= @ticket.copies
+    and position.leaf <= @ticket.sheets_per_set()
+    and sheet == @sheet_at(position.set, position.leaf)
+}
+
 pub fn Job.position_of(self, sheet: SheetNumber) -> Position {
   require @has_sheet(sheet)
 
-  // Each copy is whole before the next one begins.
-  claim result.set <= @ticket.copies and result.leaf <= @sheets_per_set()
-  claim sheet == @first_sheet + (result.set - 1) * @sheets_per_set() + (result.leaf - 1)
+  claim @is_at(sheet, result)
 
   earlier = sheet - @first_sheet
-  Position { set: earlier / @sheets_per_set() + 1, leaf: earlier % @sheets_per_set() + 1 }
-}
-
-// The staple goes in when a set's last sheet reaches the tray.
-pub fn Job.staples_after(self, sheet: SheetNumber) -> Bool {
-  @ticket.is_stapled and @position_of(sheet).leaf == @sheets_per_set()
+  per_set = @ticket.sheets_per_set()
+  Position { set: earlier / per_set + 1, leaf: earlier % per_set + 1 }
 }

@@ -30,27 +30,7 @@ pub fn Layout.pages_on(self, pages: PageCount, leaf: PageCount, face: Face) -> L
   require leaf <= @sheets_for(pages)
   require @faces().has(face)
 
-  // **Reading order.** Wherever a reader finds their nth page, page n is printed, and blanks come
-  // only after the last page.
-  claim every n in 1..@sheets_for(pages) * @pages_per_sheet + 1 {
-    spot = where_reader_looks(self, @sheets_for(pages), n)
-    if spot.leaf == leaf and spot.face == face {
-      spot.slot < result.size
-        and (if n <= pages {
-          result[spot.slot] is some(page) and page == n
-        } else {
-          result[spot.slot] is none
-        })
-    }
-  }
-
-  // No page is printed anywhere else, and nor is one that the job doesn't have.
-  claim every slot, printed in result {
-    if printed is some(page) {
-      spot = where_reader_looks(self, @sheets_for(pages), page)
-      1 <= page <= pages and spot.leaf == leaf and spot.face == face and spot.slot == slot
-    }
-  }
+  claim @reads_in_order(pages, leaf, face, result)
 
   padded = @sheets_for(pages) * @pages_per_sheet
   odd = 2 * leaf - 1
@@ -67,6 +47,39 @@ pub fn Layout.pages_on(self, pages: PageCount, leaf: PageCount, face: Face) -> L
 }
 
 // ## How a copy is read
+
+// **Reading order.** Wherever a reader finds their nth page on this face, page n is printed, and
+// blanks come only after the last page. No page is printed anywhere else, and nor is one that the
+// job doesn't have.
+pub spec fn Layout.reads_in_order(
+  self,
+  pages: PageCount,
+  leaf: Int,
+  face: Face,
+  slots: [Int?],
+) -> Bool {
+  sheets = @sheets_for(pages)
+  has_its_pages = every n in 1..sheets * @pages_per_sheet + 1 {
+    spot = where_reader_looks(self, sheets, n)
+    if spot.leaf == leaf and spot.face == face {
+      spot.slot < slots.size
+        and (if n <= pages {
+          slots[spot.slot] is some(page) and page == n
+        } else {
+          slots[spot.slot] is none
+        })
+    }
+  }
+
+  has_no_others = every slot, printed in slots {
+    if printed is some(page) {
+      spot = where_reader_looks(self, sheets, page)
+      1 <= page <= pages and spot.leaf == leaf and spot.face == face and spot.slot == slot
+    }
+  }
+
+  has_its_pages and has_no_others and slots.size == if self is :booklet { 2 } else { 1 }
+}
 
 spec data Spot { leaf: Int, face: Face, slot: Int }
 

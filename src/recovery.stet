@@ -74,8 +74,8 @@ pub fn plan(path: Path, report: Report, job: Job?) -> Recovery {
     if job is some(owner) and owner.ticket.is_stapled {
       kept_of_job = result.kept + 1 - owner.first_sheet
       kept_of_job >= 0
-        and kept_of_job % owner.sheets_per_set() == 0
-        and lost - owner.sheets_per_set() <= result.kept
+        and kept_of_job % owner.ticket.sheets_per_set() == 0
+        and lost - owner.ticket.sheets_per_set() <= result.kept
     } else {
       result.kept == path.stacked or report.damaged == result.kept + 1
     }

@@ -1,7 +1,6 @@
 // The text of the replies. README.md explains each field.
-import ./job { Job, SheetNumber }
-import ./layout { Face }
-import ./path { Side }
+import ./imprint { Imprint }
+import ./job { SheetNumber }
 import ./printer { Step }
 import ./refusal { Refusal }
 import ./state { State }
@@ -30,7 +29,7 @@ pub fn recovery(state: State) -> Text {
   if jam.kept < last { lines.push("RESEND sheets={jam.kept + 1}-{last}") }
   sequence = state.restart_sequence(max_listed_sides + 1)
   for index, resent in sequence.first_items(max_listed_sides) {
-    lines.push(side(state, index + 1, resent))
+    lines.push(side(index + 1, state.imprint_of(resent)))
   }
 
   if sequence.size > max_listed_sides { lines.push("MORE") }
@@ -39,30 +38,24 @@ pub fn recovery(state: State) -> Text {
   lines.join("\n")
 }
 
-pub fn side(state: State, step: Step, side: Side) -> Text {
-  job = state.job_of(side.sheet) else panic("a sheet that is being sent has a job")
-  staple = if side.face is :front { "" } else { staple_mark(job, side.sheet) }
-  "SIDE {step} {sheet_fields(job, side.sheet)} {face_field(job, side.sheet, side.face)}{staple}"
+pub fn side(step: Step, imprint: Imprint) -> Text {
+  "SIDE {step} {sheet_fields(imprint)} {face_fields(imprint)}"
 }
 
 pub fn sheet(state: State, number: SheetNumber) -> Text {
   job = state.job_of(number) else fail Refusal.missing
-  faces = job.ticket.layout.faces().map(face => face_field(job, number, face))
-  "SHEET {sheet_fields(job, number)} {faces.join(" ")}{staple_mark(job, number)}"
+  imprints = job.ticket.layout.faces().map(face => imprint.of(job, number, face))
+  "SHEET {sheet_fields(imprints[0])} {imprints.map(face_fields).join(" ")}"
 }
 
-fn sheet_fields(job: Job, number: SheetNumber) -> Text {
-  position = job.position_of(number)
-  copy_field = "copy={position.set}/{job.ticket.copies}"
-  "sheet={number} job={job.ticket.name} {copy_field} leaf={position.leaf}/{job.sheets_per_set()}"
+fn sheet_fields(imprint: Imprint) -> Text {
+  Imprint { ticket, position, .. } = imprint
+  copy_field = "copy={position.set}/{ticket.copies}"
+  leaf_field = "leaf={position.leaf}/{ticket.sheets_per_set()}"
+  "sheet={imprint.sheet} job={ticket.name} {copy_field} {leaf_field}"
 }
 
-fn face_field(job: Job, number: SheetNumber, face: Face) -> Text {
-  pages = job.ticket.layout.pages_on(job.ticket.pages, job.position_of(number).leaf, face)
-  words = pages.map(page => if page is some(n) { "{n}" } else { "blank" })
-  "{face.name}={words.join(",")}"
-}
-
-fn staple_mark(job: Job, number: SheetNumber) -> Str {
-  if job.staples_after(number) { " staple" } else { "" }
+fn face_fields(imprint: Imprint) -> Text {
+  words = imprint.pages.map(page => if page is some(n) { "{n}" } else { "blank" })
+  "{imprint.face.name}={words.join(",")}{if imprint.has_staple { " staple" } else { "" }}"
 }

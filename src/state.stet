@@ -1,6 +1,7 @@
 // The saved spool, and the rules that every change to it has to follow.
 import server/saved_state
 import server/store
+import ./imprint { Imprint }
 import ./job { Job, Name, SheetNumber, Ticket }
 import ./path { Path, Side, Upcoming }
 import ./printer { Printer }
@@ -83,6 +84,11 @@ pub fn State.job_of(self, sheet: Int) -> Job? {
 pub fn State.upcoming(self, path: Path) -> Upcoming {
   job = @job_of(path.fed + 1) else return :nothing
   if job.ticket.layout is :one_sided { :one_sided } else { :two_sided }
+}
+
+pub fn State.imprint_of(self, side: Side) -> Imprint {
+  job = @job_of(side.sheet) else panic("a sheet that is being sent has a job")
+  imprint.of(job, side.sheet, side.face)
 }
 
 // Queues a job. A repeat of a ticket gets the job that's already there, so it's safe to retry.
