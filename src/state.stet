@@ -5,6 +5,7 @@ import ./imprint { Imprint }
 import ./job { Job, Name, SheetNumber, Ticket }
 import ./path { Path, Side, Upcoming }
 import ./printer { Printer }
+import ./queue
 import ./refusal { Refusal }
 
 const max_jobs = 10_000
@@ -27,7 +28,11 @@ pub State is store.Tables
 
 pub const database = saved_state.Database<State>.new()
 
-pub fn State.new() -> State { State {} }
+pub fn State.new() -> State {
+  claim result.has_jobs_in_line()
+
+  State {}
+}
 
 pub State is saved_state.Stored {
   // This runs after every change, and nothing is saved if a rule is broken.
@@ -63,6 +68,10 @@ pub State is saved_state.Stored {
         <= after.collected
         <= (after.printer.jam?.kept else after.printer.path.stacked),
     )
+
+    if not tx.skips_proof {
+      proved require if before.has_jobs_in_line() { after.has_jobs_in_line() }
+    }
   }
 }
 
@@ -73,11 +82,28 @@ pub fn State.job_named(self, name: Name) -> Job? {
   job
 }
 
+pub spec fn State.has_jobs_in_line(self) -> Bool {
+  queue.is_in_line(@jobs.contents(), @collected, @requested)
+}
+
+pub spec fn State.owner(self, sheet: Int) -> Job? { queue.owner(@jobs.contents(), sheet) }
+
 pub fn State.job_of(self, sheet: Int) -> Job? {
   claim if result is some(job) { job.has_sheet(sheet) }
 
+  // A sheet's job is always found, until it's collected.
+  claim if @has_jobs_in_line() {
+    result == @owner(sheet) and (result is not none) == (@collected < sheet <= @requested)
+  }
+
   var later = @jobs.all().from(sheet)
   job = (try later.next()).value()
+  prove if @has_jobs_in_line() { @jobs.row(job.last_sheet()) == job }
+  prove if @has_jobs_in_line() { sheet <= job.last_sheet() }
+  prove if @has_jobs_in_line() {
+    every key in sheet..job.last_sheet() { @jobs.row(key) is none }
+  }
+
   if job.has_sheet(sheet) { job } else { none }
 }
 
@@ -93,6 +119,32 @@ pub fn State.imprint_of(self, side: Side) -> Imprint {
 
 // Queues a job. A repeat of a ticket gets the job that's already there, so it's safe to retry.
 pub fn State.submit(edit self, ticket: Ticket) -> Job {
+  claim match (old self).job_named(ticket.name) {
+    some(existing) => if existing.ticket == ticket {
+      succeeds and result == existing
+    } else {
+      fails :exists
+    }
+    none => if (old @jobs).size() >= max_jobs { fails :full } else { succeeds }
+  }
+
+  // A new job gets the sheets after the last one's, and every other sheet keeps its job.
+  claim if succeeds and (old self).job_named(ticket.name) is none {
+    result.ticket == ticket
+      and result.first_sheet == old @requested + 1
+      and @requested == result.last_sheet()
+  } else {
+    identical(self, old self)
+  }
+
+  claim if (old self).has_jobs_in_line() { @has_jobs_in_line() }
+  claim if (old self).has_jobs_in_line() and succeeds {
+    every sheet: Int {
+      @owner(sheet)
+        == if old @requested < sheet <= @requested { some(result) } else { (old self).owner(sheet) }
+    }
+  }
+
   if @job_named(ticket.name) is some(existing) {
     if existing.ticket != ticket { fail Refusal.exists }
     return existing
@@ -107,11 +159,25 @@ pub fn State.submit(edit self, ticket: Ticket) -> Job {
 
 // Forgets the jobs up to this sheet, which someone has taken from the bottom of the tray.
 pub fn State.collect(edit self, sheet: SheetNumber) {
+  // Outside a jam, any job that's all in the tray can be collected, and later jobs are untouched.
+  claim if (old self).has_jobs_in_line() and sheet > old @collected {
+    ends_a_job = (old self).owner(sheet)?.last_sheet() == sheet
+    succeeds == (@printer.jam is none and sheet <= @printer.path.stacked and ends_a_job)
+  }
+
+  claim if succeeds { @collected == max(old @collected, sheet) } else { identical(self, old self) }
+  claim if (old self).has_jobs_in_line() { @has_jobs_in_line() }
+  claim if (old self).has_jobs_in_line() {
+    every later: Int {
+      if later > @collected { @owner(later) == (old self).owner(later) }
+    }
+  }
+
   if sheet <= @collected { return }
   @printer.check_not_jammed()
   if sheet > @printer.path.stacked or not @jobs.has(sheet) { fail Refusal.partial }
 
-  for last_sheet in @jobs.all().through(sheet).keys() { @jobs.remove(last_sheet) }
+  _ = @jobs.remove_range(:before(sheet + 1))
   @collected = sheet
 }
 

@@ -26,6 +26,14 @@ test "a full spool refuses a job, until one is collected" {
   expect state.submit(one_sheet("late")).first_sheet == max_jobs + 1
 }
 
+test "each sheet's job is found, until it's collected" {
+  var state = half_printed()
+  _ = state.submit(Ticket { ..one_sheet("c"), copies: 3 })
+  state.collect(1)
+  names = List.filled_by(7, sheet => state.job_of(sheet)?.ticket.name else "-")
+  expect names.join(" ") == "- - b c c c -"
+}
+
 // ## The rules
 // These tests break each rule on purpose, which the commands never do.
 

@@ -1,0 +1,62 @@
+// How the queued jobs share out the sheets, for claims. A job's key is its last sheet.
+import ./job { Job }
+
+// The jobs have the sheets after `collected` and up to `requested`, with no gap and no overlap.
+pub spec fn is_in_line(jobs: SpecMap<Int, Job>, collected: Size, requested: Size) -> Bool {
+  opaque
+  (requested == collected or jobs.get(requested) is not none) and every key: Int {
+    if jobs.get(key) is some(job) {
+      collected < job.first_sheet
+        and key == job.last_sheet()
+        and key <= requested
+        and (job.first_sheet - 1 == collected or jobs.get(job.first_sheet - 1) is not none)
+        and every inner in job.first_sheet..key { jobs.get(inner) is none }
+    }
+  }
+}
+
+// The job that has this sheet, by a search of them all.
+pub spec fn owner(jobs: SpecMap<Int, Job>, sheet: Int) -> Job? {
+  opaque
+
+  claim if result is some(job) {
+    any key: Int { jobs.get(key) == job and job.first_sheet <= sheet <= key }
+  }
+
+  jobs.entry_list().first_where(entry => entry.value.first_sheet <= sheet <= entry.key)?.value
+}
+
+proof fn a_search_finds_a_job(jobs: SpecMap<Int, Job>, key: Size, sheet: Int) {
+  require jobs.get(key) is some(job) and job.first_sheet <= sheet <= key
+
+  claim owner(jobs, sheet) is not none
+}
+
+// Every sheet that was requested and isn't collected has a job, which is all still in the spool.
+pub proof fn each_sheet_has_a_job(
+  jobs: SpecMap<Int, Job>,
+  collected: Size,
+  requested: Size,
+  sheet: Int,
+) {
+  require is_in_line(jobs, collected, requested)
+
+  about is_in_line(jobs, collected, requested), owner(jobs, sheet)
+
+  decreases max(requested - sheet, 0)
+
+  claim (owner(jobs, sheet) is not none) == (collected < sheet <= requested)
+  claim if owner(jobs, sheet) is some(job) {
+    collected < job.first_sheet <= sheet <= job.last_sheet() <= requested
+      and jobs.get(job.last_sheet()) == job
+  }
+
+  if collected < sheet <= requested {
+    if jobs.has(sheet) {
+      a_search_finds_a_job(jobs, sheet, sheet)
+    } else {
+      each_sheet_has_a_job(jobs, collected, requested, sheet + 1)
+      if owner(jobs, sheet + 1) is some(job) { a_search_finds_a_job(jobs, job.last_sheet(), sheet) }
+    }
+  }
+}
