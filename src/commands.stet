@@ -1,12 +1,17 @@
 // The requests that change the spool. Each one edits a draft of the State, which is discarded if
 // the request is refused, and returns its reply.
 import ./path { Shape }
+import ./printer { Step }
 import ./protocol { Command, PrinterCommand }
+import ./recovery { Report }
 import ./refusal { Refusal }
 import ./replies
+import ./specs { is_valid, is_wanted }
 import ./state { State }
 
 pub fn run(edit state: State, command: Command) -> Text {
+  claim if is_valid(old state) { is_valid(state) }
+
   match command {
     :submit(ticket) => {
       job = state.submit(ticket)
@@ -21,31 +26,90 @@ pub fn run(edit state: State, command: Command) -> Text {
 
 // Returns the number of this call too, which the connection shows with each later command.
 pub fn call_in(edit state: State, shape: Shape) -> (Size, Text) {
+  claim if is_valid(old state) { is_valid(state) }
+
   state.printer.call_in(shape)
   (state.printer.calls, replies.status(state))
 }
 
 pub fn run_for_printer(edit state: State, call: Size, command: PrinterCommand) -> Text {
+  claim if is_valid(old state) { is_valid(state) }
+
   // An old connection may still have requests on their way, which mustn't mix with the new one's.
   if call != state.printer.calls { fail Refusal.replaced }
 
   match command {
-    :next(step) => match state.printer.take_side(step, state.upcoming(state.printer.path)) {
-      :side(side) => replies.side(step, state.imprint_of(side))
-      :wait => "WAIT"
-      :idle => "IDLE"
-    }
+    :next(step) => next(edit state, step)
     :acknowledge(sheet) => {
       state.printer.acknowledge(sheet)
       "OK"
     }
-    :jam(report) => {
-      state.printer.report_jam(report, state.job_of(report.first_lost(state.printer.path)))
-      replies.recovery(state)
-    }
+    :jam(report) => jam(edit state, report)
     :cleared => {
       state.printer.clear_jam()
       "OK"
     }
   }
+}
+
+fn next(edit state: State, step: Step) -> Text {
+  spec was_valid = is_valid(old state)
+  spec before = old state.printer
+  spec is_next = step == before.steps + 1
+  claim if was_valid { is_valid(state) }
+
+  // **Idle** means that every side of every requested sheet has been sent.
+  claim if was_valid and succeeds {
+    (result == "IDLE") == (is_next and before.path.printed == state.requested)
+  }
+
+  // The printer only waits when it's full and has a finished sheet to acknowledge.
+  claim if succeeds and result == "WAIT" {
+    path = before.path
+    path.fed - path.stacked == path.shape.capacity and path.stacked < path.printed
+  }
+
+  claim if fails or not is_next or result == "IDLE" or result == "WAIT" { state.printer == before }
+
+  // Any other reply is a side that its sheet's job has, so a two-sided sheet is never sent as
+  // `only`.
+  claim if was_valid and succeeds and result != "IDLE" and result != "WAIT" {
+    state.printer.steps == step
+      and state.printer.last_side is some(side)
+      and is_wanted(state, side)
+      and result == replies.side(step, state.imprint_of(side))
+  }
+
+  match state.printer.take_side(step, state.upcoming(state.printer.path)) {
+    :side(side) => replies.side(step, state.imprint_of(side))
+    :wait => "WAIT"
+    :idle => "IDLE"
+  }
+}
+
+fn jam(edit state: State, report: Report) -> Text {
+  spec is_new = is_valid(old state) and old state.printer.jam is none
+  spec lost = report.first_lost(old state.printer.path)
+  claim if is_valid(old state) { is_valid(state) }
+
+  // Any report that could be true is accepted, unless its damage is in a collected job.
+  claim if is_new {
+    succeeds == (report.is_possible(state.printer.path) and lost > state.collected)
+  }
+
+  // **Stapled sets.** Printing restarts from the first lost sheet, or if that's in a stapled job,
+  // from the first sheet of its set. That's so even if no paper was moving.
+  claim if is_new and succeeds {
+    state.printer.jam is some(plan) and match state.owner(lost) {
+      some(job) if job.ticket.is_stapled => any set in 1..job.ticket.copies + 1 {
+        plan.kept + 1 == job.sheet_at(set, 1) and plan.kept < lost < job.sheet_at(set + 1, 1)
+      }
+      else => plan.kept + 1 == lost
+    }
+  }
+
+  claim if succeeds { result == replies.recovery(state) }
+
+  state.printer.report_jam(report, state.job_of(report.first_lost(state.printer.path)))
+  replies.recovery(state)
 }

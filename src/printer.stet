@@ -16,7 +16,7 @@ pub type Printer {
   pub readonly calls: Size = 0,  // how many times it has called in
   pub readonly path: Path = Path.new(),
   pub readonly steps: Size = 0,  // how many sides it has taken
-  last_side: Side? = none,
+  pub readonly last_side: Side? = none,
   pub readonly jam: Recovery? = none,
 }
   claim @jam is not some(jam) or jam.kept <= @path.stacked

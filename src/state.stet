@@ -7,6 +7,7 @@ import ./path { Path, Side, Upcoming }
 import ./printer { Printer }
 import ./queue
 import ./refusal { Refusal }
+import ./specs { is_valid }
 
 const max_jobs = 10_000
 
@@ -29,7 +30,7 @@ pub State is store.Tables
 pub const database = saved_state.Database<State>.new()
 
 pub fn State.new() -> State {
-  claim result.has_jobs_in_line()
+  claim is_valid(result)
 
   State {}
 }
@@ -52,25 +53,23 @@ pub State is saved_state.Stored {
       jobs_follow_on,
     )
 
-    tx.guard_rule(
-      "only a sheet that was asked for is fed",
-      after.printer.path.fed <= after.requested,
-    )
+    path = after.printer.path
+    feeds_requested = path.fed <= after.requested
+    tx.guard_rule("only a sheet that was asked for is fed", feeds_requested)
 
-    tx.guard_rule(
-      "an acknowledged sheet is only redone after a jam",
-      after.printer.path.stacked >= (before.printer.jam?.kept else before.printer.path.stacked),
-    )
+    tray_stays = path.stacked >= (before.printer.jam?.kept else before.printer.path.stacked)
+    tx.guard_rule("an acknowledged sheet is only redone after a jam", tray_stays)
 
-    tx.guard_rule(
-      "a collected sheet was acknowledged, and is never redone",
-      before.collected
-        <= after.collected
-        <= (after.printer.jam?.kept else after.printer.path.stacked),
-    )
+    collected_stays =
+      before.collected <= after.collected <= (after.printer.jam?.kept else path.stacked)
+    tx.guard_rule("a collected sheet was acknowledged, and is never redone", collected_stays)
 
+    // Every change is proved to keep these, including any that's added later.
     if not tx.skips_proof {
-      proved require if before.has_jobs_in_line() { after.has_jobs_in_line() }
+      proved require if is_valid(before) { is_valid(after) }
+      proved require if is_valid(before) {
+        jobs_follow_on and feeds_requested and tray_stays and collected_stays
+      }
     }
   }
 }
