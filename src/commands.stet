@@ -1,16 +1,18 @@
 // The requests that change the spool. Each one edits a draft of the State, which is discarded if
 // the request is refused, and returns its reply.
+import ./job { SheetNumber }
+import ./paper { Paper, with_side, without }
 import ./path { Shape }
 import ./printer { Step }
 import ./protocol { Command, PrinterCommand }
 import ./recovery { Report }
 import ./refusal { Refusal }
 import ./replies
-import ./specs { is_valid, is_wanted }
+import ./specs { describes, is_valid, is_wanted, keeps_the_pile }
 import ./state { State }
 
 pub fn run(edit state: State, command: Command) -> Text {
-  claim if is_valid(old state) { is_valid(state) }
+  claim if is_valid(old state) { is_valid(state) and keeps_the_pile(old state, state) }
 
   match command {
     :submit(ticket) => {
@@ -26,7 +28,7 @@ pub fn run(edit state: State, command: Command) -> Text {
 
 // Returns the number of this call too, which the connection shows with each later command.
 pub fn call_in(edit state: State, shape: Shape) -> (Size, Text) {
-  claim if is_valid(old state) { is_valid(state) }
+  claim if is_valid(old state) { is_valid(state) and keeps_the_pile(old state, state) }
 
   state.printer.call_in(shape)
   (state.printer.calls, replies.status(state))
@@ -40,15 +42,9 @@ pub fn run_for_printer(edit state: State, call: Size, command: PrinterCommand) -
 
   match command {
     :next(step) => next(edit state, step)
-    :acknowledge(sheet) => {
-      state.printer.acknowledge(sheet)
-      "OK"
-    }
+    :acknowledge(sheet) => acknowledge(edit state, sheet)
     :jam(report) => jam(edit state, report)
-    :cleared => {
-      state.printer.clear_jam()
-      "OK"
-    }
+    :cleared => cleared(edit state)
   }
 }
 
@@ -80,6 +76,18 @@ fn next(edit state: State, step: Step) -> Text {
       and result == replies.side(step, state.imprint_of(side))
   }
 
+  // **The pages.** Printing what a new SIDE line says puts the right pages on the right paper.
+  claim if was_valid {
+    if state.printer.steps > before.steps and state.printer.last_side is some(side) {
+      sent = state.imprint_of(side)
+      every pile: [Paper] {
+        if describes(old state, pile) { describes(state, with_side(pile, sent)) }
+      }
+    } else {
+      keeps_the_pile(old state, state)
+    }
+  }
+
   match state.printer.take_side(step, state.upcoming(state.printer.path)) {
     :side(side) => replies.side(step, state.imprint_of(side))
     :wait => "WAIT"
@@ -87,10 +95,21 @@ fn next(edit state: State, step: Step) -> Text {
   }
 }
 
+fn acknowledge(edit state: State, sheet: SheetNumber) -> Text {
+  claim if is_valid(old state) { is_valid(state) and keeps_the_pile(old state, state) }
+  claim succeeds == (state.printer.jam is none and sheet <= state.printer.path.printed)
+  claim if succeeds {
+    state.printer.path.stacked == max(old state.printer.path.stacked, sheet)
+  }
+
+  state.printer.acknowledge(sheet)
+  "OK"
+}
+
 fn jam(edit state: State, report: Report) -> Text {
   spec is_new = is_valid(old state) and old state.printer.jam is none
   spec lost = report.first_lost(old state.printer.path)
-  claim if is_valid(old state) { is_valid(state) }
+  claim if is_valid(old state) { is_valid(state) and keeps_the_pile(old state, state) }
 
   // Any report that could be true is accepted, unless its damage is in a collected job.
   claim if is_new {
@@ -112,4 +131,25 @@ fn jam(edit state: State, report: Report) -> Text {
 
   state.printer.report_jam(report, state.job_of(report.first_lost(state.printer.path)))
   replies.recovery(state)
+}
+
+fn cleared(edit state: State) -> Text {
+  spec before = old state.printer
+  claim if is_valid(old state) { is_valid(state) }
+  claim succeeds == (before.jam is not none or before.steps == 0)
+
+  // Removing the listed discards leaves the kept sheets as they were, and no others.
+  claim if before.jam is some(plan) {
+    every pile: [Paper] {
+      if describes(old state, pile) {
+        left = without(pile, plan.discards(before.path))
+        left == pile[..plan.kept] and describes(state, left)
+      }
+    }
+  } else {
+    keeps_the_pile(old state, state)
+  }
+
+  state.printer.clear_jam()
+  "OK"
 }

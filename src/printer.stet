@@ -3,6 +3,7 @@
 //
 // Every method claims that the path still describes the real paper, which paper.stet defines.
 import server/store
+import ./imprint { Imprint }
 import ./job { Job, SheetNumber }
 import ./paper { is_perfect, is_tracked, Paper, with_side, without }
 import ./path { Offer, Path, Shape, Side, Upcoming }
@@ -56,7 +57,11 @@ pub fn Printer.take_side(edit self, step: Step, upcoming: Upcoming) -> Offer {
   claim every pile: [Paper] {
     if is_tracked(pile, old @path) {
       if succeeds and step > old @steps and result is :side(side) {
-        is_tracked(with_side(pile, side), @path)
+        every sent: Imprint {
+          if sent.sheet == side.sheet and sent.face == side.face {
+            is_tracked(with_side(pile, sent), @path)
+          }
+        }
       } else {
         is_tracked(pile, @path)
       }
@@ -167,7 +172,7 @@ pub fn Printer.clear_jam(edit self) {
     succeeds and @jam is none and every pile: [Paper] {
       if is_tracked(pile, old @path) {
         left = without(pile, jam.discards(old @path))
-        is_perfect(left, jam.kept) and is_tracked(left, @path)
+        left == pile[..jam.kept] and is_perfect(left, jam.kept) and is_tracked(left, @path)
       }
     }
   }

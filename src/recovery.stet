@@ -104,7 +104,9 @@ pub fn Recovery.discards(self, path: Path) -> List<Discard> {
 
   // So removing them leaves just the sheets that are kept.
   claim every pile: [Paper] {
-    if is_tracked(pile, path) and @kept <= path.stacked { is_perfect(without(pile, result), @kept) }
+    if is_tracked(pile, path) and @kept <= path.stacked {
+      without(pile, result) == pile[..@kept] and is_perfect(without(pile, result), @kept)
+    }
   } by {
     paper.discards_take_the_top(pile, path, result, @kept)
   }

@@ -7,7 +7,7 @@ import ./path { Path, Side, Upcoming }
 import ./printer { Printer }
 import ./queue
 import ./refusal { Refusal }
-import ./specs { is_valid }
+import ./specs { describes, is_valid }
 
 const max_jobs = 10_000
 
@@ -30,7 +30,7 @@ pub State is store.Tables
 pub const database = saved_state.Database<State>.new()
 
 pub fn State.new() -> State {
-  claim is_valid(result)
+  claim is_valid(result) and describes(result, [])
 
   State {}
 }
@@ -112,6 +112,9 @@ pub fn State.upcoming(self, path: Path) -> Upcoming {
 }
 
 pub fn State.imprint_of(self, side: Side) -> Imprint {
+  claim result.sheet == side.sheet and result.face == side.face
+  claim if @has_jobs_in_line() { @owner(side.sheet) is some(job) and result.is_right_for(job) }
+
   job = @job_of(side.sheet) else panic("a sheet that is being sent has a job")
   imprint.of(job, side.sheet, side.face)
 }
