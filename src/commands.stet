@@ -1,6 +1,7 @@
 // The requests that change the spool. Each one edits a draft of the State, which is discarded if
 // the request is refused, and returns its reply.
 import ./job { SheetNumber }
+import ./order { turn_of }
 import ./paper { Paper, with_side, without }
 import ./path { Shape }
 import ./printer { Step }
@@ -8,11 +9,12 @@ import ./protocol { Command, PrinterCommand }
 import ./recovery { Report }
 import ./refusal { Refusal }
 import ./replies
-import ./specs { describes, is_valid, is_wanted, keeps_the_pile }
+import ./specs { describes, is_valid, is_wanted, keeps_the_pile, owed, unsent }
 import ./state { State }
 
 pub fn run(edit state: State, command: Command) -> Text {
   claim if is_valid(old state) { is_valid(state) and keeps_the_pile(old state, state) }
+  claim if is_valid(old state) { owed(state) == owed(old state) }
 
   match command {
     :submit(ticket) => {
@@ -29,6 +31,7 @@ pub fn run(edit state: State, command: Command) -> Text {
 // Returns the number of this call too, which the connection shows with each later command.
 pub fn call_in(edit state: State, shape: Shape) -> (Size, Text) {
   claim if is_valid(old state) { is_valid(state) and keeps_the_pile(old state, state) }
+  claim if is_valid(old state) { owed(state) == owed(old state) }
 
   state.printer.call_in(shape)
   (state.printer.calls, replies.status(state))
@@ -88,7 +91,25 @@ fn next(edit state: State, step: Step) -> Text {
     }
   }
 
-  match state.printer.take_side(step, state.upcoming(state.printer.path)) {
+  // **The order.** A new side is the next of the restart sequence, and once that's used up, the
+  // next in the interleaved order of all the jobs.
+  claim if was_valid and state.printer.steps > before.steps {
+    state.printer.last_side is some(side)
+      and if owed(old state).size > 0 {
+        owed(old state) == [turn_of(side)] + owed(state)
+      } else {
+        unsent(old state) == [turn_of(side)] + unsent(state) and owed(state).size == 0
+      }
+  }
+
+  offer = state.printer.take_side(step, state.upcoming(state.printer.path))
+  proof specs.the_queue_moves_on(old state, state, before.path.discarded)
+  proof specs.the_queue_moves_on(old state, state, state.requested)
+  prove if was_valid and before.jam is none {
+    (owed(old state).size > 0) == (before.path.printed < before.path.discarded)
+  }
+
+  match offer {
     :side(side) => replies.side(step, state.imprint_of(side))
     :wait => "WAIT"
     :idle => "IDLE"
@@ -97,6 +118,7 @@ fn next(edit state: State, step: Step) -> Text {
 
 fn acknowledge(edit state: State, sheet: SheetNumber) -> Text {
   claim if is_valid(old state) { is_valid(state) and keeps_the_pile(old state, state) }
+  claim if is_valid(old state) { owed(state) == owed(old state) }
   claim succeeds == (state.printer.jam is none and sheet <= state.printer.path.printed)
   claim if succeeds {
     state.printer.path.stacked == max(old state.printer.path.stacked, sheet)
@@ -110,6 +132,11 @@ fn jam(edit state: State, report: Report) -> Text {
   spec is_new = is_valid(old state) and old state.printer.jam is none
   spec lost = report.first_lost(old state.printer.path)
   claim if is_valid(old state) { is_valid(state) and keeps_the_pile(old state, state) }
+
+  // During a jam only the same report is accepted, and the instructions don't change.
+  claim if old state.printer.jam is some(plan) {
+    succeeds == (report == plan.report) and identical(state, old state)
+  }
 
   // Any report that could be true is accepted, unless its damage is in a collected job.
   claim if is_new {
@@ -149,6 +176,10 @@ fn cleared(edit state: State) -> Text {
   } else {
     keeps_the_pile(old state, state)
   }
+
+  // The restart sequence that was listed is still owed, from step 1.
+  claim owed(state) == owed(old state)
+  claim if succeeds { state.printer.jam is none and state.printer.steps == 0 }
 
   state.printer.clear_jam()
   "OK"

@@ -1,8 +1,11 @@
 // The text of the replies. README.md explains each field.
 import ./imprint { Imprint }
 import ./job { SheetNumber }
+import ./order { turn_of }
+import ./path { Side }
 import ./printer { Step }
 import ./refusal { Refusal }
+import ./specs { is_valid, owed }
 import ./state { State }
 
 // Damage low in the tray can cost millions of sheets. The sides that aren't listed come by NEXT
@@ -27,15 +30,42 @@ pub fn recovery(state: State) -> Text {
 
   last = path.last_begun()
   if jam.kept < last { lines.push("RESEND sheets={jam.kept + 1}-{last}") }
+  lines.append(restart_lines(state))
+  lines.push("END")
+  lines.join("\n")
+}
+
+fn restart_lines(state: State) -> List<Text> {
+  // These are the lines that NEXT will give for the sides that are owed, as far as they're listed.
+  spec listed = min(owed(state).size, max_listed_sides)
+  claim if succeeds and is_valid(state) {
+    result.size >= listed and every at in 0..listed {
+      any resent: Side {
+        turn_of(resent) == owed(state)[at] and result[at] == side(at + 1, state.imprint_of(resent))
+      }
+    }
+  }
+
+  claim if succeeds and is_valid(state) {
+    if listed < owed(state).size {
+      result.size == listed + 1 and result[listed] == "MORE"
+    } else {
+      result.size == listed
+    }
+  }
+
   sequence = state.restart_sequence(max_listed_sides + 1)
-  for index, resent in sequence.first_items(max_listed_sides) {
-    lines.push(side(index + 1, state.imprint_of(resent)))
+  var lines = List<Text>()
+  for at, resent in sequence.first_items(max_listed_sides) {
+    invariant lines.size == at and every done in 0..at {
+      lines[done] == side(done + 1, state.imprint_of(sequence[done]))
+    }
+
+    lines.push(side(at + 1, state.imprint_of(resent)))
   }
 
   if sequence.size > max_listed_sides { lines.push("MORE") }
-
-  lines.push("END")
-  lines.join("\n")
+  lines
 }
 
 pub fn side(step: Step, imprint: Imprint) -> Text {

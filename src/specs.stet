@@ -1,6 +1,7 @@
 // What's true of the whole spool between requests. These are only for claims.
+import ./order { interleaved, Turn }
 import ./paper { is_tracked, Paper }
-import ./path { Side }
+import ./path { Path, Side }
 import ./state { State }
 
 // A new spool is valid, and State.rules has every change proved to keep it so.
@@ -50,4 +51,61 @@ pub proof fn the_tray_is_right(state: State, pile: [Paper], sheet: Int) {
   claim paper.sheet() == sheet
   claim state.owner(sheet) is some(job) and paper.is_right_for(job)
   claim (paper.back is not none) == is_two_sided(state, sheet)
+}
+
+// ## The order of the sides
+
+// Whether each sheet after `done` and up to `last` is two-sided.
+pub spec fn kinds(state: State, done: Int, last: Int) -> [Bool] {
+  opaque
+
+  claim result.size == max(last - done, 0)
+  claim every at, kind in result { kind == is_two_sided(state, done + at + 1) }
+
+  range_list(done + 1, last + 1).map(sheet => is_two_sided(state, sheet))
+}
+
+// What's left of the restart sequence. During a jam that's all of it, from an empty printer.
+pub spec fn owed(state: State) -> [Turn] {
+  path = state.printer.path
+  kept = state.printer.jam?.kept else return owed_on(state, path)
+  interleaved(kept, kept, kinds(state, kept, max(path.fed, path.discarded)), path.shape.duplex)
+}
+
+pub spec fn owed_on(state: State, path: Path) -> [Turn] {
+  if path.printed < path.discarded {
+    path.sides_for(kinds(state, path.fed, path.discarded))
+  } else {
+    []
+  }
+}
+
+// The sides that would finish every job, when there's no restart under way.
+pub spec fn unsent(state: State) -> [Turn] {
+  state.printer.path.sides_for(kinds(state, state.printer.path.fed, state.requested))
+}
+
+// **Resending.** A jam's restart sequence has each side of each sheet that was ever begun and isn't
+// kept, once, and nothing else. So a sheet that had only its front is redone in full.
+pub proof fn a_restart_redoes_just_the_discards(state: State, turn: Turn) {
+  require state.printer.jam is not none
+
+  spec path = state.printer.path
+  spec kept = state.printer.jam?.kept else 0
+  spec last = max(path.fed, path.discarded)
+  spec is_a_side = (turn.face is not :only) == is_two_sided(state, turn.sheet)
+  claim owed(state).count_of(turn) == if kept < turn.sheet <= last and is_a_side { 1 } else { 0 }
+
+  order.each_side_comes_once(turn, kept, kept, kinds(state, kept, last), path.shape.duplex)
+}
+
+// Feeding a sheet takes it off the front of the queue.
+pub proof fn the_queue_moves_on(before: State, after: State, last: Size) {
+  require every sheet: Int { after.owner(sheet) == before.owner(sheet) }
+
+  spec was_fed = before.printer.path.fed
+  spec fed = after.printer.path.fed
+  claim if was_fed <= fed <= last {
+    kinds(after, fed, last) == kinds(before, was_fed, last)[fed - was_fed..]
+  }
 }

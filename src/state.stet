@@ -3,11 +3,12 @@ import server/saved_state
 import server/store
 import ./imprint { Imprint }
 import ./job { Job, Name, SheetNumber, Ticket }
+import ./order { turn_of }
 import ./path { Path, Side, Upcoming }
 import ./printer { Printer }
 import ./queue
 import ./refusal { Refusal }
-import ./specs { describes, is_valid }
+import ./specs { describes, is_two_sided, is_valid, is_wanted, kinds, owed, owed_on }
 
 const max_jobs = 10_000
 
@@ -187,10 +188,32 @@ pub fn State.collect(edit self, sheet: SheetNumber) {
 
 // Returns the sides that redo the discards, up to `limit` of them, by a dry run of the restart.
 pub fn State.restart_sequence(self, limit: Size) -> List<Side> {
+  claim succeeds == (@printer.jam is not none)
+  claim if succeeds and is_valid(self) {
+    result.size == min(limit, owed(self).size)
+      and every at, side in result { turn_of(side) == owed(self)[at] and is_wanted(self, side) }
+  }
+
   jam = @printer.jam else fail Refusal.running
   var path = @printer.path, sides = List<Side>()
   path.restart_after(jam.kept)
   while path.printed < path.discarded and sides.size < limit {
+    invariant sides.size <= limit
+      and path.discarded == @printer.path.last_begun()
+      and jam.kept <= path.printed
+    invariant if is_valid(self) { owed(self) == sides.map(turn_of) + owed_on(self, path) }
+    invariant if is_valid(self) {
+      every side in sides { is_wanted(self, side) }
+    }
+
+    invariant if is_valid(self) {
+      every sheet in path.printed + 1..path.fed + 1 { is_two_sided(self, sheet) }
+    }
+
+    prove if path.fed < path.discarded {
+      kinds(self, path.fed, path.discarded)[1..] == kinds(self, path.fed + 1, path.discarded)
+    }
+
     match path.take_side(@upcoming(path)) {
       :side(side) => sides.push(side)
       :wait => path.acknowledge(path.printed) catch _ {
