@@ -9,18 +9,23 @@ import ./protocol { Command, PrinterCommand }
 import ./recovery { Report }
 import ./refusal { Refusal }
 import ./replies
-import ./specs { describes, is_valid, is_wanted, keeps_the_pile, owed, unsent }
+import ./specs { describes, is_valid, is_wanted, keeps_the_pile, keeps_the_sequence, owed, unsent }
 import ./state { State }
 
 pub fn run(edit state: State, command: Command) -> Text {
   claim if is_valid(old state) { is_valid(state) and keeps_the_pile(old state, state) }
-  claim if is_valid(old state) { owed(state) == owed(old state) }
+  claim if is_valid(old state) { keeps_the_sequence(old state, state) }
+
+  claim if succeeds and command is :submit(ticket) {
+    any State.submit(_, given) returned job { given == ticket and result == replies.queued(job) }
+  }
+
+  claim if succeeds and command is :collect(sheet) {
+    state.collected == max(old state.collected, sheet)
+  }
 
   match command {
-    :submit(ticket) => {
-      job = state.submit(ticket)
-      "OK sheets={job.first_sheet}-{job.last_sheet()}"
-    }
+    :submit(ticket) => replies.queued(state.submit(ticket))
     :collect(sheet) => {
       state.collect(sheet)
       "OK"
@@ -31,7 +36,14 @@ pub fn run(edit state: State, command: Command) -> Text {
 // Returns the number of this call too, which the connection shows with each later command.
 pub fn call_in(edit state: State, shape: Shape) -> (Size, Text) {
   claim if is_valid(old state) { is_valid(state) and keeps_the_pile(old state, state) }
-  claim if is_valid(old state) { owed(state) == owed(old state) }
+  claim if is_valid(old state) { keeps_the_sequence(old state, state) }
+
+  // Each call has a new number, which shuts out the calls before it.
+  claim if succeeds {
+    result.0 == state.printer.calls
+      and result.0 > old state.printer.calls
+      and state.printer.path.shape == shape
+  }
 
   state.printer.call_in(shape)
   (state.printer.calls, replies.status(state))
@@ -39,6 +51,22 @@ pub fn call_in(edit state: State, shape: Shape) -> (Size, Text) {
 
 pub fn run_for_printer(edit state: State, call: Size, command: PrinterCommand) -> Text {
   claim if is_valid(old state) { is_valid(state) }
+
+  // The latest call's commands go to the functions below, whose claims say the rest.
+  claim if call != old state.printer.calls {
+    fails :replaced and identical(state, old state)
+  } else {
+    match command {
+      :next(step) => if succeeds { next(_, step) returned result } else { next(_, step) failed }
+      :acknowledge(sheet) => if succeeds {
+        acknowledge(_, sheet) returned result
+      } else {
+        acknowledge(_, sheet) failed
+      }
+      :jam(report) => if succeeds { jam(_, report) returned result } else { jam(_, report) failed }
+      :cleared => if succeeds { cleared returned result } else { cleared failed }
+    }
+  }
 
   // An old connection may still have requests on their way, which mustn't mix with the new one's.
   if call != state.printer.calls { fail Refusal.replaced }
@@ -56,6 +84,11 @@ fn next(edit state: State, step: Step) -> Text {
   spec before = old state.printer
   spec is_next = step == before.steps + 1
   claim if was_valid { is_valid(state) }
+
+  // Outside a jam, the next step is always answered, and so is the last one until its sheet is
+  // acknowledged.
+  spec is_repeat = step == before.steps and (before.last_side?.sheet else 0) > before.path.stacked
+  claim succeeds == (before.jam is none and (is_next or is_repeat))
 
   // **Idle** means that every side of every requested sheet has been sent.
   claim if was_valid and succeeds {
@@ -109,6 +142,9 @@ fn next(edit state: State, step: Step) -> Text {
     (owed(old state).size > 0) == (before.path.printed < before.path.discarded)
   }
 
+  // The claims say nothing of a request that panics, so this shows that `imprint_of` has a job with
+  // this side to find.
+  prove if was_valid and offer is :side(side) { is_wanted(state, side) }
   match offer {
     :side(side) => replies.side(step, state.imprint_of(side))
     :wait => "WAIT"
@@ -118,7 +154,7 @@ fn next(edit state: State, step: Step) -> Text {
 
 fn acknowledge(edit state: State, sheet: SheetNumber) -> Text {
   claim if is_valid(old state) { is_valid(state) and keeps_the_pile(old state, state) }
-  claim if is_valid(old state) { owed(state) == owed(old state) }
+  claim if is_valid(old state) { keeps_the_sequence(old state, state) }
   claim succeeds == (state.printer.jam is none and sheet <= state.printer.path.printed)
   claim if succeeds {
     state.printer.path.stacked == max(old state.printer.path.stacked, sheet)

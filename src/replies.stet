@@ -1,6 +1,6 @@
 // The text of the replies. README.md explains each field.
 import ./imprint { Imprint }
-import ./job { SheetNumber }
+import ./job { Job, SheetNumber }
 import ./order { turn_of }
 import ./path { Side }
 import ./printer { Step }
@@ -11,6 +11,8 @@ import ./state { State }
 // Damage low in the tray can cost millions of sheets. The sides that aren't listed come by NEXT
 // like the others.
 const max_listed_sides = 1_000
+
+pub fn queued(job: Job) -> Text { "OK sheets={job.first_sheet}-{job.last_sheet()}" }
 
 pub fn status(state: State) -> Text {
   path = state.printer.path

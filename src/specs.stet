@@ -85,6 +85,14 @@ pub spec fn unsent(state: State) -> [Turn] {
   state.printer.path.sides_for(kinds(state, state.printer.path.fed, state.requested))
 }
 
+// The same sides are owed at the same steps, and a repeat of the last step gets the same side.
+pub spec fn keeps_the_sequence(before: State, after: State) -> Bool {
+  owed(after) == owed(before)
+    and after.printer.jam == before.printer.jam
+    and after.printer.steps == before.printer.steps
+    and after.printer.last_side == before.printer.last_side
+}
+
 // **Resending.** A jam's restart sequence has each side of each sheet that was ever begun and isn't
 // kept, once, and nothing else. So a sheet that had only its front is redone in full.
 pub proof fn a_restart_redoes_just_the_discards(state: State, turn: Turn) {

@@ -188,6 +188,7 @@ pub fn State.collect(edit self, sheet: SheetNumber) {
 
 // Returns the sides that redo the discards, up to `limit` of them, by a dry run of the restart.
 pub fn State.restart_sequence(self, limit: Size) -> List<Side> {
+  claim terminates
   claim succeeds == (@printer.jam is not none)
   claim if succeeds and is_valid(self) {
     result.size == min(limit, owed(self).size)
@@ -198,6 +199,7 @@ pub fn State.restart_sequence(self, limit: Size) -> List<Side> {
   var path = @printer.path, sides = List<Side>()
   path.restart_after(jam.kept)
   while path.printed < path.discarded and sides.size < limit {
+    decreases (limit - sides.size, path.printed - path.stacked)
     invariant sides.size <= limit
       and path.discarded == @printer.path.last_begun()
       and jam.kept <= path.printed
@@ -219,7 +221,10 @@ pub fn State.restart_sequence(self, limit: Size) -> List<Side> {
       :wait => path.acknowledge(path.printed) catch _ {
         panic("a printed sheet can be acknowledged")
       }
-      :idle => panic("a discarded sheet has a job")
+      :idle => {
+        prove not is_valid(self)  // So no request gets here.
+        panic("a discarded sheet has a job")
+      }
     }
   }
 
