@@ -13,6 +13,7 @@ type Event =
   | acknowledge
   | collect
   | jam(Jam)
+  | call_in(duplex: Few, spare: Few)
 
 data Jam {
   takes_a_side: Bool,  // It takes one more side, which never gets onto the paper.
@@ -36,6 +37,7 @@ type Room {
   inside: List<Sheet> = [],
   promised: List<Text> = [],  // what's left of the restart sequence
   owed: Set<Int> = Set(),  // the sheets that were thrown away, and don't have all their sides again
+  call: Size = 0,
   step: Int = 1,
   acknowledged: Int = 0,
   collected: Int = 0,
@@ -44,8 +46,12 @@ type Room {
 fn Room.ask(edit self, line: Str) -> Text {
   match protocol.parse(line) {
     :command(command) => run(edit @state, command)
-    :hello(shape) => call_in(edit @state, shape).1
-    :printer(command) => run_for_printer(edit @state, 1, command)
+    :hello(shape) => {
+      (call, reply) = call_in(edit @state, shape)
+      @call = call
+      reply
+    }
+    :printer(command) => run_for_printer(edit @state, @call, command)
     :query(_) => panic("the model has no queries")
   }
 }
@@ -103,6 +109,18 @@ fn Room.submit(edit self, order: Order) {
 }
 
 // ## The printer
+
+fn Room.call_in(edit self, duplex: Int, capacity: Int) {
+  is_busy = not @owed.is_empty() or @tray.size + @inside.size > @acknowledged
+  if is_busy and (duplex, capacity) != (@duplex, @capacity) {
+    expect @ask("HELLO {capacity} {duplex}") fails :busy
+    return
+  }
+
+  expect @ask("HELLO {capacity} {duplex}").ends_with(" next={@step} shape={capacity},{duplex}")
+  @duplex = duplex
+  @capacity = capacity
+}
 
 // How the reply to NEXT should begin. A sheet is begun whenever the loop lets it, and otherwise the
 // oldest in the loop gets its back.
@@ -198,6 +216,10 @@ fn Room.jam(edit self, jam: Jam) {
       number => List.filled(if @wanted[number - 1].ink.contains("only=") { 1 } else { 2 }, number)
     )
 
+  expect lines[0] == "RECOVERY keep={@tray.size}"
+  expect lines.first_where(line => line.starts_with("RESEND")).map(line => "{line}")
+    == @owed.keys().max().map(last => "RESEND sheets={@tray.size + 1}-{last}")
+
   for _ in 0..2 { expect @ask("CLEARED") == "OK" }
   @step = 1
   @acknowledged = @tray.size
@@ -230,7 +252,7 @@ fn fault_of(sheet: Sheet, acknowledged: Int, first_lost: Int) -> Text {
 
 fn check_run(duplex: Int, capacity: Int, events: [Event]) {
   var room = Room { capacity, duplex }
-  _ = room.ask("HELLO {capacity} {duplex}")
+  room.call_in(duplex, capacity)
   for event in events {
     match event {
       :submit(order) => room.submit(order)
@@ -239,6 +261,7 @@ fn check_run(duplex: Int, capacity: Int, events: [Event]) {
       :acknowledge => room.acknowledge()
       :collect => room.collect()
       :jam(jam) => room.jam(jam)
+      :call_in(new_duplex, spare) => room.call_in(new_duplex + 1, new_duplex + 1 + spare)
     }
   }
 
@@ -277,5 +300,6 @@ test "a jam at any side of a mixed queue is recovered from, and so is another in
   }
 
   events.extend([:jam(jam), :print(each<Few>(0, 1, 4)), :land(1), :acknowledge, :jam(jam)])
+  events.push(:call_in(0, 0))
   check_run(3, 5, events)
 }
