@@ -78,19 +78,41 @@ A recovery gives the last sheet to `keep`. Each `DISCARD` names some sheets, whe
 A refused request gets `ERR` and a word, which src/refusal.stet explains, and changes nothing. `ERR down` means that the server is full or couldn't save, and the request may or may not have taken effect. After that or a lost reply, connect again, say `HELLO` if you're the printer, and repeat the request. That's safe, except that a job which has since been collected would be queued anew.
 
 ## What's proved
-These hold of the functions that lay out pages, track the printer and plan a recovery.
-- Once the listed discards are removed, what's left is every sheet up to the restart, once each, whole and in order. That supposes a printer that prints each side it takes once, and keeps its sheets in order.
-- No sheet is kept unless all its sides were sent, it was acknowledged, and it's below any damage. A sheet that's redone begins with its first side.
-- A stapled set that lost a sheet restarts from its first sheet. Nothing below that set is discarded, and without staples, nothing below the first lost sheet is.
-- Each page is printed once in a copy, where a reader would look for it, and blanks come only at the end.
-- The printer is never given more sheets than it holds. It's only told to wait when it's full and has a finished sheet to acknowledge.
-- Asking for a step again moves no paper.
+These hold of the commands, from a new spool through any series of requests.
 
-These are checked on every change, and nothing is saved if one is broken: jobs follow each other and never change, only requested sheets are fed, an acknowledged sheet is only redone after a jam, and a collected one never is.
+**The tray**
+- Once the listed discards are removed, what's left is every sheet up to the restart, once each, whole and in order.
+- Until it's collected, each acknowledged sheet has all the sides that its job asks for, with the right pages on them. A two-sided sheet is never sent as `only`.
+- Each page is printed once in a copy, where a reader would look for it, and blanks come only at the end. A copy has no spare sheet.
+- The staple is on the last side of each copy of a stapled job, and nowhere else.
 
-The rest is only tested. That includes counting a job's sheets, finding a sheet's job, the text of requests and replies, the reason for each discard, that the restart sequence is what `NEXT` then gives, that every job gets finished, and surviving crashes and second connections. Many of those are tried against a model printer that jams at random, in src/commands.tests.
+**Printing**
+- Sides come in the interleaved order, for the jobs that have arrived so far. In a run of two-sided sheets, fronts fill the loop, backs and fronts alternate, and the last backs empty it before a one-sided sheet is fed.
+- The printer is never given more sheets than it holds. It's only told to `WAIT` when it's full and has a finished sheet to acknowledge.
+- The next step gets `IDLE` exactly when every side of every requested sheet has been sent.
+- Asking for a step again gets the same side, and moves no paper.
+- Outside a jam, the printer's latest call isn't refused its next step, a repeat of the last one until that sheet is acknowledged, an `ACK` of a sheet whose sides were all sent, or a `JAM` that could be true and has no damage in a collected job. During a jam, the same report is accepted again, and so is `CLEARED`.
+
+**Jams**
+- No sheet is kept unless all its sides were sent, it was acknowledged, and it's below any damage.
+- A stapled set that lost a sheet restarts from its first sheet, even if no paper was moving. Nothing below that set is discarded, and without staples, nothing below the first lost sheet is.
+- Each discard has the place that the printer reported, and the reason in the table above.
+- The restart sequence has each side of each discarded sheet once, in the interleaved order, and nothing else. That includes the sheets that an earlier jam left to redo.
+- After `CLEARED`, `NEXT` gives the listed sides at the listed steps, whatever else is requested, unless there's another jam.
+- No new sheet is begun, and the shape can't change, until every jam's discards have been redone.
+
+**Saved jobs.** Jobs follow each other and never change, only requested sheets are fed, an acknowledged sheet is only redone after a jam, and a collected one never is. These four are also checked on every change, and nothing is saved if one is broken.
+
+### Where the proofs stop
+- They suppose a printer that prints each side it takes once, puts each back on the oldest sheet in its loop, and keeps its sheets in order.
+- They trust the store's tables, and that it gives back what was saved. That a saved spool's jobs fit its counters isn't checked when it's loaded.
+- They begin with a parsed request, and end at the values that a reply is written from, apart from the words `IDLE`, `WAIT` and `MORE`.
+- They cover requests that don't panic. The two `panic` calls about a sheet with no job are proved to be out of reach, but others, such as an overflow, aren't.
+
+The rest is only tested. That includes the text of requests and replies, putting a recovery's lines together, `STATUS` and `SHEET`, recognizing a repeated `SUBMIT` by its name, that every job gets finished in the end, and surviving crashes and second connections. Many of those are tried against a model printer that jams at random, in src/commands.tests.
 
 ## The code
-- **layout.stet** and **job.stet** put pages on sheets, and **path.stet** orders their sides.
-- **recovery.stet** picks the discards, and **printer.stet** handles steps and jams. Their claims are about the real paper, which **paper.stet** describes.
-- **state.stet** is what's saved. **talk.stet** serves a connection, by way of **protocol.stet**, **commands.stet** and **replies.stet**.
+- **layout.stet**, **job.stet** and **imprint.stet** put pages and staples on sheets, and **path.stet** orders their sides.
+- **recovery.stet** picks the discards, and **printer.stet** handles steps and jams.
+- **state.stet** is what's saved. **talk.stet** serves a connection, by way of **protocol.stet**, **commands.stet** and **replies.stet**. To read the claims, start with those in commands.stet.
+- Four files are only for claims. **paper.stet** describes the real paper, **order.stet** the interleaved order, **queue.stet** which job has each sheet, and **specs.stet** the whole spool.
