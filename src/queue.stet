@@ -26,12 +26,6 @@ pub spec fn owner(jobs: SpecMap<Int, Job>, sheet: Int) -> Job? {
   jobs.entry_list().first_where(entry => entry.value.first_sheet <= sheet <= entry.key)?.value
 }
 
-proof fn a_search_finds_a_job(jobs: SpecMap<Int, Job>, key: Size, sheet: Int) {
-  require jobs.get(key) is some(job) and job.first_sheet <= sheet <= key
-
-  claim owner(jobs, sheet) is not none
-}
-
 // Every sheet that was requested and isn't collected has a job, which is all still in the spool.
 pub proof fn each_sheet_has_a_job(
   jobs: SpecMap<Int, Job>,
@@ -51,12 +45,8 @@ pub proof fn each_sheet_has_a_job(
       and jobs.get(job.last_sheet()) == job
   }
 
-  if collected < sheet <= requested {
-    if jobs.has(sheet) {
-      a_search_finds_a_job(jobs, sheet, sheet)
-    } else {
-      each_sheet_has_a_job(jobs, collected, requested, sheet + 1)
-      if owner(jobs, sheet + 1) is some(job) { a_search_finds_a_job(jobs, job.last_sheet(), sheet) }
-    }
+  // A sheet that doesn't end a job has the same job as the next sheet.
+  if collected < sheet <= requested and not jobs.has(sheet) {
+    each_sheet_has_a_job(jobs, collected, requested, sheet + 1)
   }
 }

@@ -129,6 +129,8 @@ pub fn Recovery.discards(self, path: Path) -> List<Discard> {
   while done < path.fed {
     invariant @kept <= done and (done == @kept or done <= path.fed)
     invariant runs.size == 0 or runs[runs.size - 1].last == done
+
+    // The runs so far list each sheet up to `done` once.
     invariant every sheet: Int {
       runs.count(run => run.first <= sheet <= run.last) == if @kept < sheet <= done { 1 } else { 0 }
     }
