@@ -367,6 +367,22 @@ test "whatever fails, no side is skipped or sent twice" {
   })
 }
 
+test "whatever fails, a printer that asked for several sides at once can go on from its last" {
+  with_server(() => {
+    _ = send("printer", "SUBMIT report 4 1 two-sided\nHELLO 3 2")
+    received = simulate(() => send("printer", "NEXT 1\nNEXT 2\nNEXT 3"))
+    var sides = received.lines().filter(line => line != "ERR down").map(line => "{line}")
+
+    expect send("again", "HELLO 3 2").starts_with("STATUS")
+    for step in sides.size + 1..=3 { sides.push(send("again", "NEXT {step}")) }
+    expect sides == [
+      "SIDE 1 sheet=1 job=report copy=1/1 leaf=1/2 front=1",
+      "SIDE 2 sheet=2 job=report copy=1/1 leaf=2/2 front=3",
+      "SIDE 3 sheet=1 job=report copy=1/1 leaf=1/2 back=2",
+    ]
+  })
+}
+
 test "whatever fails, a jam gets one set of instructions" {
   with_server(() => {
     begin_report()
