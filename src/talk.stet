@@ -20,6 +20,12 @@ pub const options: listener.Options = listener.Options {
 }
 
 pub fn handle_connection(edit connection: listener.Connection) {
+  // Every reply has left the server before another request is carried out. So a crash costs a
+  // client only its latest reply, which it can ask for again.
+  claim before respond(_, _) {
+    after listener.Connection.send returned _ { listener.Connection.flush returned _ }
+  }
+
   var call: Size? = none  // This is set once the connection has called in as the printer.
   loop {
     connection.mark_idle()  // A shutdown doesn't wait for a connection that is between requests.
