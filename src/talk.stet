@@ -20,8 +20,8 @@ pub const options: listener.Options = listener.Options {
 }
 
 pub fn handle_connection(edit connection: listener.Connection) {
-  // Every reply has left the server before another request is carried out. So a crash costs a
-  // client only its latest reply, which it can ask for again.
+  // Each reply is handed to the network before another request is carried out, since a printer can
+  // only ask again for its latest side.
   claim before respond(_, _) {
     after listener.Connection.send returned _ { listener.Connection.flush returned _ }
   }
@@ -43,6 +43,7 @@ pub fn handle_connection(edit connection: listener.Connection) {
     }
 
     connection.send("{reply}\n")
+    connection.flush()  // `send` holds a reply back if more requests have arrived.
   }
 }
 
