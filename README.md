@@ -58,7 +58,7 @@ A request is one line of up to 256 bytes. A reply is one line too, except that a
 | `HELLO capacity duplex` | Call in, with 1 ≤ duplex ≤ capacity ≤ 1,000. This takes over from any earlier connection, and gets a `STATUS` line |
 | `NEXT step` | Take a side. Steps count from 1, and from 1 again after a jam. The reply is `SIDE`, or `WAIT` until a sheet is acknowledged, or `IDLE` if there's no work. After those two, ask for the same step again |
 | `ACK n` | Say that every sheet up to n is whole and in the tray |
-| `JAM top [damaged n]` | Report a jam. `top` is the last sheet that reached the tray in any condition, or 0 if none ever has. n is the lowest damaged sheet in the tray |
+| `JAM top [damaged n]` | Report a jam. `top` is the sheet that's now on top of the tray, in any condition. If the tray is empty, it's the last sheet that was collected, or 0. n is the lowest damaged sheet in the tray |
 | `CLEARED` | Say that the discards have been removed |
 
 In a `SIDE` line, `leaf` is the sheet's place in its copy. Then comes `only`, `front` or `back`, with that face's pages from left to right. `staple` marks the last side of a stapled set.
@@ -76,6 +76,8 @@ A recovery gives the last sheet to `keep`. Each `DISCARD` names some sheets, whe
 `RESEND` names the sheets that will be redone, including any that an earlier jam cost and that haven't been begun again. The `SIDE` lines after it are the restart sequence, which is what `NEXT` will give after `CLEARED`. At most 1,000 are listed, and `MORE` says that the sequence goes on.
 
 A refused request gets `ERR` and a word, which src/refusal.stet explains, and changes nothing. `ERR down` means that the server is full or couldn't save, and the request may or may not have taken effect. After that or a lost reply, connect again, say `HELLO` if you're the printer, and repeat the request. That's safe, except that a job which has since been collected would be queued anew.
+
+Only the latest step can be repeated. A printer that asks for several at once, and loses more than one reply, gets `ERR step` for the earlier ones. It has to report a jam to get those sheets again, and the discards may then name sheets that it never fed.
 
 ## What's proved
 These hold of the commands, from a new spool through any series of requests.

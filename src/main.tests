@@ -228,6 +228,29 @@ test "a jam during a restart still owes the sheets of the jam before it" {
   })
 }
 
+test "sheets that were discarded from the tray don't count towards the next jam's top" {
+  with_server(() => {
+    _ = send("printer", "SUBMIT memo 3 1 one-sided stapled\nHELLO 3 2\nNEXT 1\nNEXT 2\nACK 2")
+    expect send("printer", "JAM 2").contains("\nDISCARD tray sheets=1-2 spoiled-set\n")
+    _ = send("printer", "CLEARED\nNEXT 1")
+    expect send("printer", "JAM 2") == "ERR impossible"
+    expect send("printer", "JAM 0").contains("\nDISCARD path sheets=1-1 unacknowledged\n")
+  })
+}
+
+test "a printer that lost several sides gets them again by reporting a jam" {
+  with_server(() => {
+    _ = send("old", "SUBMIT memo 3 1 one-sided\nHELLO 3 2\nNEXT 1\nACK 1")
+    lost = send("old", "NEXT 2\nNEXT 3")
+    expect send("new", "HELLO 3 2").contains(" next=4 ")
+    expect send("new", "NEXT 2") == "ERR step"
+    expect send("new", "JAM 1").starts_with("RECOVERY keep=1\n")
+    expect send("new", "CLEARED") == "OK"
+    expect send("new", "NEXT 1\nNEXT 2")
+      == lost.replace("SIDE 2", "SIDE 1").replace("SIDE 3", "SIDE 2")
+  })
+}
+
 test "nothing moves during a jam, and its instructions outlast a power failure" {
   with_server(() => {
     _ = send("before", "SUBMIT memo 3 1 one-sided\nHELLO 3 2\nNEXT 1\nNEXT 2\nACK 1")
