@@ -9,19 +9,25 @@ import ./protocol { Command, PrinterCommand }
 import ./recovery { Report }
 import ./refusal { Refusal }
 import ./replies
-import ./specs { describes, is_valid, is_wanted, keeps_the_pile, keeps_the_sequence, owed, unsent }
+import ./specs {
+  describes, is_valid, is_wanted, keeps_the_pile, keeps_the_sequence, owed, Told, told, unsent,
+}
 import ./state { State }
 
 pub fn run(edit state: State, command: Command) -> Text {
   claim if is_valid(old state) { is_valid(state) and keeps_the_pile(old state, state) }
   claim if is_valid(old state) { keeps_the_sequence(old state, state) }
 
+  claim State.submit.calls.size <= 1
   claim if succeeds and command is :submit(ticket) {
     any State.submit(_, given) returned job { given == ticket and result == replies.queued(job) }
   }
 
-  claim if succeeds and command is :collect(sheet) {
-    state.collected == max(old state.collected, sheet)
+  claim if succeeds {
+    told(state) == match command {
+      :submit(_) => Told { ..told(old state), requested: state.requested }
+      :collect(sheet) => Told { ..told(old state), collected: max(old state.collected, sheet) }
+    }
   }
 
   match command {
@@ -40,9 +46,8 @@ pub fn call_in(edit state: State, shape: Shape) -> (Size, Text) {
 
   // Each call has a new number, which shuts out the calls before it.
   claim if succeeds {
-    result.0 == state.printer.calls
-      and result.0 > old state.printer.calls
-      and state.printer.path.shape == shape
+    result.0 > old state.printer.calls
+      and told(state) == Told { ..told(old state), calls: result.0, shape }
   }
 
   state.printer.call_in(shape)
@@ -84,6 +89,7 @@ fn next(edit state: State, step: Step) -> Text {
   spec before = old state.printer
   spec is_next = step == before.steps + 1
   claim if was_valid { is_valid(state) }
+  claim told(state) == told(old state)
 
   // Outside a jam, the next step is always answered, and so is the last one until its sheet is
   // acknowledged.
@@ -157,7 +163,8 @@ fn acknowledge(edit state: State, sheet: SheetNumber) -> Text {
   claim if is_valid(old state) { keeps_the_sequence(old state, state) }
   claim succeeds == (state.printer.jam is none and sheet <= state.printer.path.printed)
   claim if succeeds {
-    state.printer.path.stacked == max(old state.printer.path.stacked, sheet)
+    told(state)
+      == Told { ..told(old state), acknowledged: max(old state.printer.path.stacked, sheet) }
   }
 
   state.printer.acknowledge(sheet)
@@ -168,6 +175,7 @@ fn jam(edit state: State, report: Report) -> Text {
   spec is_new = is_valid(old state) and old state.printer.jam is none
   spec lost = report.first_lost(old state.printer.path)
   claim if is_valid(old state) { is_valid(state) and keeps_the_pile(old state, state) }
+  claim if succeeds { told(state) == Told { ..told(old state), jam: report } }
 
   // During a jam only the same report is accepted, and the instructions don't change.
   claim if old state.printer.jam is some(plan) {
@@ -200,6 +208,11 @@ fn cleared(edit state: State) -> Text {
   spec before = old state.printer
   claim if is_valid(old state) { is_valid(state) }
   claim succeeds == (before.jam is not none or before.steps == 0)
+  claim told(state) == Told {
+    ..told(old state),
+    jam: none,
+    acknowledged: before.jam?.kept else before.path.stacked,
+  }
 
   // Removing the listed discards leaves the kept sheets as they were, and no others.
   claim if before.jam is some(plan) {

@@ -1,7 +1,8 @@
 // What's true of the whole spool between requests. These are only for claims.
 import ./order { interleaved, Turn }
 import ./paper { is_tracked, Paper }
-import ./path { Path, Side }
+import ./path { Path, Shape, Side }
+import ./recovery { Report }
 import ./state { State }
 
 // A new spool is valid, and State.rules has every change proved to keep it so.
@@ -23,6 +24,29 @@ pub spec fn is_two_sided(state: State, sheet: Int) -> Bool {
 // A job has this sheet, and its layout has this face.
 pub spec fn is_wanted(state: State, side: Side) -> Bool {
   state.owner(side.sheet) is some(job) and (side.face is :only) == (job.ticket.layout is :one_sided)
+}
+
+// ## What the spool was told
+
+// The spool can't see any of this for itself, so only the request that says so may change a field.
+pub spec data Told {
+  requested: Int,
+  collected: Int,
+  calls: Int,
+  shape: Shape,
+  acknowledged: Int,
+  jam: Report?,
+}
+
+pub spec fn told(state: State) -> Told {
+  Told {
+    requested: state.requested,
+    collected: state.collected,
+    calls: state.printer.calls,
+    shape: state.printer.path.shape,
+    acknowledged: state.printer.path.stacked,
+    jam: state.printer.jam?.report,
+  }
 }
 
 // ## The paper
