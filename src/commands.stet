@@ -18,6 +18,11 @@ pub fn run(edit state: State, command: Command) -> Text {
   claim if is_valid(old state) { is_valid(state) and keeps_the_pile(old state, state) }
   claim if is_valid(old state) { keeps_the_sequence(old state, state) }
 
+  // The claims of these two say when a request is refused.
+  claim if fails {
+    if command is :submit(_) { State.submit failed } else { State.collect failed }
+  }
+
   claim State.submit.calls.size <= 1
   claim if succeeds and command is :submit(ticket) {
     any State.submit(_, given) returned job { given == ticket and result == replies.queued(job) }
@@ -43,6 +48,11 @@ pub fn run(edit state: State, command: Command) -> Text {
 pub fn call_in(edit state: State, shape: Shape) -> (Size, Text) {
   claim if is_valid(old state) { is_valid(state) and keeps_the_pile(old state, state) }
   claim if is_valid(old state) { keeps_the_sequence(old state, state) }
+
+  // A printer can always call in as it was, even during a jam.
+  spec path = old state.printer.path
+  spec is_empty = old state.printer.jam is none and path.stacked >= max(path.fed, path.discarded)
+  claim succeeds == (shape == path.shape or is_empty)
 
   // Each call has a new number, which shuts out the calls before it.
   claim if succeeds {
@@ -72,6 +82,16 @@ pub fn run_for_printer(edit state: State, call: Size, command: PrinterCommand) -
       :cleared => if succeeds { cleared returned result } else { cleared failed }
     }
   }
+
+  // They get the spool as it was, and nothing changes it after them.
+  claim before next(given, _) { identical(given, old state) }
+  claim before acknowledge(given, _) { identical(given, old state) }
+  claim before jam(given, _) { identical(given, old state) }
+  claim before cleared(given) { identical(given, old state) }
+  claim every next(left, _) returned _ { identical(left, state) }
+  claim every acknowledge(left, _) returned _ { identical(left, state) }
+  claim every jam(left, _) returned _ { identical(left, state) }
+  claim every cleared(left) returned _ { identical(left, state) }
 
   // An old connection may still have requests on their way, which mustn't mix with the new one's.
   if call != state.printer.calls { fail Refusal.replaced }
