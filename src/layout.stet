@@ -81,6 +81,15 @@ pub spec fn Layout.reads_in_order(
   has_its_pages and has_no_others and slots.size == if self is :booklet { 2 } else { 1 }
 }
 
+// **No spare sheet.** The reader's way in passes a page on every sheet, whatever `pages_per_sheet`
+// says.
+pub proof fn every_sheet_has_a_page(layout: Layout, pages: PageCount, leaf: PageCount) {
+  require leaf <= layout.sheets_for(pages)
+
+  spec page = if layout is :one_sided { leaf } else { 2 * leaf - 1 }
+  claim page <= pages and where_reader_looks(layout, layout.sheets_for(pages), page).leaf == leaf
+}
+
 spec data Spot { leaf: Int, face: Face, slot: Int }
 
 // Where someone who leafs through a finished copy finds their nth page. In a booklet they go in
