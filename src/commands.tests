@@ -8,6 +8,7 @@ data Order { pages: Few, copies: Few, kind: Kind, is_stapled: Bool }
 
 type Event =
   | submit(Order)
+  | submit_again(job: Few)
   | print(sides: Few)
   | land(sheets: Few)
   | acknowledge
@@ -27,12 +28,14 @@ data Sheet { number: Int, ink: Text }
 // `restart` is the sheet to go back to if this one is lost.
 data Wanted { ink: Text, restart: Int }
 
+data Submitted { request: Text, reply: Text, last_sheet: Int }
+
 type Room {
   state: State = State.new(),
   capacity: Int,
   duplex: Int,
   wanted: List<Wanted> = [],
-  job_ends: List<Int> = [],
+  jobs: List<Submitted> = [],
   tray: List<Sheet> = [],  // This includes the sheets that were collected.
   inside: List<Sheet> = [],
   promised: List<Text> = [],  // what's left of the restart sequence
@@ -52,7 +55,9 @@ fn Room.ask(edit self, line: Str) -> Text {
       reply
     }
     :printer(command) => run_for_printer(edit @state, @call, command)
-    :query(_) => panic("the model has no queries")
+    :query(:status) => replies.status(@state)
+    :query(:sheet(number)) => replies.sheet(@state, number)
+    :query(:recovery) => replies.recovery(@state)
   }
 }
 
@@ -89,7 +94,7 @@ fn one_copy(kind: Kind, page_count: Int) -> List<Text> {
 }
 
 fn Room.submit(edit self, order: Order) {
-  name = "job-{@job_ends.size}"
+  name = "job-{@jobs.size}"
   pages = order.pages + 1
   copies = order.copies % 3 + 1
   first = @wanted.size + 1
@@ -103,9 +108,37 @@ fn Room.submit(edit self, order: Order) {
     }
   }
 
-  @job_ends.push(@wanted.size)
   finish = "{order.kind.name.replace("_", "-")}{if order.is_stapled { " stapled" } else { "" }}"
-  expect @ask("SUBMIT {name} {pages} {copies} {finish}") == "OK sheets={first}-{@wanted.size}"
+  request = "SUBMIT {name} {pages} {copies} {finish}"
+  reply = "OK sheets={first}-{@wanted.size}"
+  expect @ask(request) == reply
+  @jobs.push(Submitted { request, reply, last_sheet: @wanted.size })
+}
+
+// A client that lost its reply repeats a job, which may be anywhere short of being collected.
+fn Room.submit_again(edit self, choice: Size) {
+  waiting = @jobs.filter(job => job.last_sheet > @collected)
+  if waiting.is_empty() { return }
+  job = waiting[choice % waiting.size]
+  expect @ask(job.request) == job.reply
+}
+
+fn Room.check_status(edit self) {
+  counts = "collected={@collected} stacked={@acknowledged} fed={@tray.size + @inside.size}"
+  expect @ask("STATUS")
+    == "STATUS running {counts} requested={@wanted.size} next={@step} shape={@capacity},{@duplex}"
+}
+
+fn Room.check_sheets(edit self) {
+  for number in 1..=@wanted.size + 1 {
+    if @collected < number <= @wanted.size {
+      reply = @ask("SHEET {number}")
+      words = reply.words().list()
+      expect "{words[2]} {words[5..].join(" ")}" == @wanted[number - 1].ink
+    } else {
+      expect @ask("SHEET {number}") fails :missing
+    }
+  }
 }
 
 // ## The printer
@@ -178,7 +211,7 @@ fn Room.acknowledge(edit self) {
 }
 
 fn Room.collect(edit self) {
-  @collected = @job_ends.last_where(end => end <= @acknowledged) else return
+  @collected = @jobs.last_where(job => job.last_sheet <= @acknowledged)?.last_sheet else return
   expect @ask("COLLECT {@collected}") == "OK"
 }
 
@@ -196,6 +229,7 @@ fn Room.jam(edit self, jam: Jam) {
 
   instructions = @ask(report)
   expect @ask(report) == instructions
+  expect @ask("RECOVERY") == instructions
   lines = instructions.lines()
   @promised = lines.filter(line => line.starts_with("SIDE")).map(line => "{line}")
   discarded =
@@ -256,6 +290,7 @@ fn check_run(duplex: Int, capacity: Int, events: [Event]) {
   for event in events {
     match event {
       :submit(order) => room.submit(order)
+      :submit_again(job) => room.submit_again(job)
       :print(sides) => for _ in 0..sides { _ = room.take_side() }
       :land(sheets) => for _ in 0..sheets { room.land() }
       :acknowledge => room.acknowledge()
@@ -263,7 +298,11 @@ fn check_run(duplex: Int, capacity: Int, events: [Event]) {
       :jam(jam) => room.jam(jam)
       :call_in(new_duplex, spare) => room.call_in(new_duplex + 1, new_duplex + 1 + spare)
     }
+
+    room.check_status()
   }
+
+  room.check_sheets()
 
   // Each round has to bring out a sheet, or the printer is stuck.
   for _ in 0..room.wanted.size - room.acknowledged {
