@@ -423,6 +423,19 @@ test "whatever fails, a cleared jam restarts once" {
   })
 }
 
+test "whatever fails, a job that two connections send at once is saved before either is told so" {
+  with_server(() => {
+    replies =
+      simulate(() => tasks.map_index(2, i => send("client-{i}", "SUBMIT memo 3 1 one-sided")))
+    expect replies.all(reply => reply is "" | "ERR down" | "OK sheets=1-3")
+
+    power_loss()
+    start([])
+    if replies.has("OK sheets=1-3") { expect send("after", "STATUS").contains(" requested=3 ") }
+    expect send("after", "SUBMIT memo 3 1 one-sided") == "OK sheets=1-3"
+  })
+}
+
 test "when a job is collected just as its damage is reported, only one of the two is accepted" {
   with_server(() => {
     _ = send("printer", "SUBMIT note 1 1 one-sided\nHELLO 3 2\nNEXT 1\nACK 1")
