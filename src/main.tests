@@ -14,6 +14,17 @@ fn send(connection: Str, request: Str) -> Text {
   write_bytes(connection, "{request}\n", 10s).bytes().utf8_lossy().trim_end()
 }
 
+// Unlike `send`, this waits through a pause, until each request has a line or the connection ends.
+fn send_together(connection: Str, requests: [Str]) -> Text {
+  replies = scenarios.write_bytes_until(
+    connection,
+    "{requests.join("\n")}\n",
+    60s,
+    so_far => so_far.bytes().count(b => b == '\n') == requests.size,
+  )
+  replies.bytes().utf8_lossy().trim_end()
+}
+
 // Plays a conversation, in which "> " begins a request and the lines after it are the reply.
 fn play(connection: Str, conversation: Str) {
   for exchange in "\n{conversation}".split_text("\n> ").list()[1..] {
@@ -152,6 +163,17 @@ test "a printer that lost a reply calls in again and gets the same side, and its
   })
 }
 
+test "a printer that lost several replies gets the same sides again, even after a power failure" {
+  with_server(() => {
+    _ = send("old", "SUBMIT report 6 1 two-sided\nHELLO 3 2\nNEXT 1")
+    lost = send("old", "NEXT 2\nNEXT 3\nNEXT 4")
+    power_loss()
+    start([])
+    expect send("new", "HELLO 3 2").contains(" next=5 ")
+    expect send("new", "NEXT 2\nNEXT 3\nNEXT 4") == lost
+  })
+}
+
 test "when two printers call in at once, only one can go on" {
   with_server(() => {
     expect send("ann", "SUBMIT memo 1 1 one-sided") == "OK sheets=1-1"
@@ -235,19 +257,6 @@ test "sheets that were discarded from the tray don't count towards the next jam'
     _ = send("printer", "CLEARED\nNEXT 1")
     expect send("printer", "JAM 2") == "ERR impossible"
     expect send("printer", "JAM 0").contains("\nDISCARD path sheets=1-1 unacknowledged\n")
-  })
-}
-
-test "a printer that lost several sides gets them again by reporting a jam" {
-  with_server(() => {
-    _ = send("old", "SUBMIT memo 3 1 one-sided\nHELLO 3 2\nNEXT 1\nACK 1")
-    lost = send("old", "NEXT 2\nNEXT 3")
-    expect send("new", "HELLO 3 2").contains(" next=4 ")
-    expect send("new", "NEXT 2") == "ERR step"
-    expect send("new", "JAM 1").starts_with("RECOVERY keep=1\n")
-    expect send("new", "CLEARED") == "OK"
-    expect send("new", "NEXT 1\nNEXT 2")
-      == lost.replace("SIDE 2", "SIDE 1").replace("SIDE 3", "SIDE 2")
   })
 }
 
@@ -393,7 +402,7 @@ test "whatever fails, no side is skipped or sent twice" {
 test "whatever fails, a printer that asked for several sides at once can go on from its last" {
   with_server(() => {
     _ = send("printer", "SUBMIT report 4 1 two-sided\nHELLO 3 2")
-    received = simulate(() => send("printer", "NEXT 1\nNEXT 2\nNEXT 3"))
+    received = simulate(() => send_together("printer", ["NEXT 1", "NEXT 2", "NEXT 3"]))
     var sides = received.lines().filter(line => line != "ERR down").map(line => "{line}")
 
     expect send("again", "HELLO 3 2").starts_with("STATUS")
