@@ -10,6 +10,7 @@ type Event =
   | submit(Order)
   | submit_again(job: Few)
   | print(sides: Few)
+  | ask_again
   | land(sheets: Few)
   | acknowledge
   | collect
@@ -39,6 +40,7 @@ type Room {
   tray: List<Sheet> = [],  // This includes the sheets that were collected.
   inside: List<Sheet> = [],
   promised: List<Text> = [],  // what's left of the restart sequence
+  taken: List<Text> = [],  // the SIDE lines since the last jam
   owed: Set<Int> = Set(),  // the sheets that were thrown away, and don't have all their sides again
   call: Size = 0,
   step: Int = 1,
@@ -178,6 +180,7 @@ fn Room.take_side(edit self, is_printed: Bool = true) -> Bool {
   if line == "WAIT" or line == "IDLE" { return false }
   expect @ask("NEXT {@step}") == line
   if not @promised.is_empty() { expect @promised.remove(0) == line }
+  @taken.push(line)
   @step += 1
 
   words = line.words().list()
@@ -195,6 +198,17 @@ fn Room.take_side(edit self, is_printed: Bool = true) -> Bool {
   expect @owed.is_empty() or @owed.has(number)
   if not words[6].starts_with("front") { @owed.swap_remove(number) }
   true
+}
+
+// The spool can't know that any side has arrived until its sheet is acknowledged.
+fn Room.ask_again(edit self) {
+  for at, line in copy @taken {
+    if number_in(line.words().list()[2]) > @acknowledged {
+      expect @ask("NEXT {at + 1}") == line
+    } else {
+      expect @ask("NEXT {at + 1}") fails :step
+    }
+  }
 }
 
 fn is_finished(sheet: Sheet) -> Bool { sheet.ink.contains("only=") or sheet.ink.contains("back=") }
@@ -256,6 +270,7 @@ fn Room.jam(edit self, jam: Jam) {
 
   for _ in 0..2 { expect @ask("CLEARED") == "OK" }
   @step = 1
+  @taken = []
   @acknowledged = @tray.size
 }
 
@@ -292,6 +307,7 @@ fn check_run(duplex: Int, capacity: Int, events: [Event]) {
       :submit(order) => room.submit(order)
       :submit_again(job) => room.submit_again(job)
       :print(sides) => for _ in 0..sides { _ = room.take_side() }
+      :ask_again => room.ask_again()
       :land(sheets) => for _ in 0..sheets { room.land() }
       :acknowledge => room.acknowledge()
       :collect => room.collect()
