@@ -77,7 +77,7 @@ A recovery gives the last sheet to `keep`. Each `DISCARD` names some sheets, whe
 
 A refused request gets `ERR` and a word, which src/refusal.stet explains, and changes nothing. `ERR down` means that the server is full or couldn't save, and the request may or may not have taken effect. After that or a lost reply, connect again, say `HELLO` if you're the printer, and repeat the request. That's safe, except that a job which has since been collected would be queued anew.
 
-Only the latest step can be repeated. A printer that asks for several at once, and loses more than one reply, gets `ERR step` for the earlier ones. It has to report a jam to get those sheets again, and the discards may then name sheets that it never fed.
+Requests can be sent without waiting for their replies. Any step since the last jam can be repeated, until its sheet is acknowledged.
 
 ## What's proved
 These hold of the commands, from a new spool through any series of requests.

@@ -111,10 +111,12 @@ fn next(edit state: State, step: Step) -> Text {
   claim if was_valid { is_valid(state) }
   claim told(state) == told(old state)
 
-  // Outside a jam, the next step is always answered, and so is the last one until its sheet is
+  // Outside a jam, the next step is always answered, and so is an earlier one until its sheet is
   // acknowledged.
-  spec is_repeat = step == before.steps and (before.last_side?.sheet else 0) > before.path.stacked
-  claim succeeds == (before.jam is none and (is_next or is_repeat))
+  claim succeeds == (before.jam is none and (is_next or before.sent.has(step)))
+  claim every other: Int {
+    if other != step { state.printer.sent.get(other) == before.sent.get(other) }
+  }
 
   // **Idle** means that every side of every requested sheet has been sent.
   claim if was_valid and succeeds {
@@ -132,15 +134,15 @@ fn next(edit state: State, step: Step) -> Text {
   // Any other reply is a side that its sheet's job has, so a two-sided sheet is never sent as
   // `only`.
   claim if was_valid and succeeds and result != "IDLE" and result != "WAIT" {
-    state.printer.steps == step
-      and state.printer.last_side is some(side)
+    state.printer.steps == max(before.steps, step)
+      and state.printer.sent.get(step) is some(side)
       and is_wanted(state, side)
       and result == replies.side(step, state.imprint_of(side))
   }
 
   // **The pages.** Printing what a new SIDE line says puts the right pages on the right paper.
   claim if was_valid {
-    if state.printer.steps > before.steps and state.printer.last_side is some(side) {
+    if state.printer.steps > before.steps and state.printer.sent.get(step) is some(side) {
       sent = state.imprint_of(side)
       every pile: [Paper] {
         if describes(old state, pile) { describes(state, with_side(pile, sent)) }
@@ -153,7 +155,7 @@ fn next(edit state: State, step: Step) -> Text {
   // **The order.** A new side is the next of the restart sequence, and once that's used up, the
   // next in the interleaved order of all the jobs.
   claim if was_valid and state.printer.steps > before.steps {
-    state.printer.last_side is some(side)
+    state.printer.sent.get(step) is some(side)
       and if owed(old state).size > 0 {
         owed(old state) == [turn_of(side)] + owed(state)
       } else {

@@ -150,7 +150,7 @@ test "a printer that lost a reply calls in again and gets the same side, and its
         > NEXT 2
         SIDE 2 sheet=2 job=memo copy=1/1 leaf=2/3 only=2
         > NEXT 1
-        ERR step
+        SIDE 1 sheet=1 job=memo copy=1/1 leaf=1/3 only=1
         > NEXT 4
         ERR step
         > ACK 2

@@ -16,13 +16,37 @@ pub type Step = Int where it >= 1
 pub type Printer {
   pub readonly calls: Size = 0,  // how many times it has called in
   pub readonly path: Path = Path.new(),
-  pub readonly steps: Size = 0,  // how many sides it has taken
-  pub readonly last_side: Side? = none,
+  pub readonly steps: Size = 0,               // how many sides it has taken
+  pub readonly sent: Map<Int, Side> = Map(),  // each step's side, until its sheet is acknowledged
   pub readonly jam: Recovery? = none,
 }
   claim @jam is not some(jam) or jam.kept <= @path.stacked
+  claim every step, side in @sent { 1 <= step <= @steps and side.sheet > @path.stacked }
 
-pub Printer is store.Row
+pub Printer is store.Row {
+  version = 2
+
+  fn upgrade(take old: PrinterV1) -> Printer {
+    var sent = Map<Int, Side>()
+    if old.steps > 0 and old.last_side is some(side) and side.sheet > old.path.stacked {
+      sent[old.steps] = side
+    }
+
+    Printer { calls: old.calls, path: old.path, steps: old.steps, sent, jam: old.jam }
+  }
+}
+
+// A Printer as older builds saved it.
+type PrinterV1 {
+  calls: Size = 0,
+  path: Path = Path.new(),
+  steps: Size = 0,
+  last_side: Side? = none,
+  jam: Recovery? = none,
+}
+  claim @jam is not some(jam) or jam.kept <= @path.stacked
+
+pub PrinterV1 is store.Row
 
 pub fn Printer.new() -> Printer {
   claim is_tracked([], result.path)
@@ -70,12 +94,14 @@ pub fn Printer.take_side(edit self, step: Step, upcoming: Upcoming) -> Offer {
 
   // **Retries.** Only the next step moves any paper, and asking again gets the same side.
   claim if step != old @steps + 1 { self == old self }
-  claim if succeeds and result is :side(side) { @steps == step and @last_side == side }
+  claim if succeeds and result is :side(side) {
+    @steps == max(old @steps, step) and @sent.get(step) == side
+  }
 
-  // **Never stuck.** Outside a jam, the next step is always answered, and so is the last one until
-  // its sheet is acknowledged.
+  // **Never stuck.** Outside a jam, the next step is always answered, and so is an earlier one
+  // until its sheet is acknowledged.
   spec is_next = step == old @steps + 1
-  spec is_repeat = step == old @steps and (old @last_side?.sheet else 0) > old @path.stacked
+  spec is_repeat = (old @sent).has(step)
   claim if old @jam is not none {
     fails :jammed
   } else if is_next {
@@ -98,16 +124,13 @@ pub fn Printer.take_side(edit self, step: Step, upcoming: Upcoming) -> Offer {
   claim if fails or result is not :side(_) { self == old self }
 
   @check_not_jammed()
-  if step == @steps and @last_side is some(side) and side.sheet > @path.stacked {
-    return :side(side)
-  }
-
+  if @sent.get(step) is some(side) { return :side(side) }
   if step != @steps + 1 { fail Refusal.step }
 
   offer = @path.take_side(upcoming)
   if offer is :side(side) {
     @steps = step
-    @last_side = side
+    @sent[step] = side
   }
 
   offer
@@ -131,6 +154,7 @@ pub fn Printer.acknowledge(edit self, sheet: SheetNumber) {
 
   @check_not_jammed()
   @path.acknowledge(sheet)
+  @sent.retain((_, side) => side.sheet > sheet)
 }
 
 // ## Jams
@@ -189,5 +213,5 @@ pub fn Printer.clear_jam(edit self) {
   @path.restart_after(jam.kept)
   @jam = none
   @steps = 0
-  @last_side = none
+  @sent.clear()
 }

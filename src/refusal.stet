@@ -9,7 +9,7 @@ pub type Refusal =
   | unfinished  // Some of that sheet's sides haven't been sent.
   | hello  // That command is the printer's, and this connection hasn't said HELLO.
   | replaced  // The printer has called in again, on another connection.
-  | step  // That isn't the next step, or a repeat of the last one.
+  | step  // That isn't the next step, or an earlier one whose sheet isn't acknowledged.
   | impossible  // The jam report doesn't fit the sheets that were fed and acknowledged.
   | jammed  // That has to wait until the jam is cleared.
   | running  // The printer isn't jammed.

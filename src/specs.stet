@@ -11,9 +11,7 @@ pub spec fn is_valid(state: State) -> Bool {
   state.has_jobs_in_line()
     and state.collected <= (state.printer.jam?.kept else path.stacked)
     and max(path.fed, path.discarded) <= state.requested
-    and (state.printer.last_side is not some(side)
-      or side.sheet <= state.collected
-      or is_wanted(state, side))
+    and (every _, side in state.printer.sent { is_wanted(state, side) })
     and every sheet in path.printed + 1..path.fed + 1 { is_two_sided(state, sheet) }
 }
 
@@ -109,12 +107,17 @@ pub spec fn unsent(state: State) -> [Turn] {
   state.printer.path.sides_for(kinds(state, state.printer.path.fed, state.requested))
 }
 
-// The same sides are owed at the same steps, and a repeat of the last step gets the same side.
+// The same sides are owed at the same steps, and a step can be repeated until its sheet is
+// acknowledged.
 pub spec fn keeps_the_sequence(before: State, after: State) -> Bool {
   owed(after) == owed(before)
     and after.printer.jam == before.printer.jam
     and after.printer.steps == before.printer.steps
-    and after.printer.last_side == before.printer.last_side
+    and every step: Int {
+      side = before.printer.sent.get(step)
+      after.printer.sent.get(step)
+        == if (side?.sheet else 0) > after.printer.path.stacked { side } else { none }
+    }
 }
 
 // **Resending.** A jam's restart sequence has each side of each sheet that was ever begun and isn't

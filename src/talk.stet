@@ -20,8 +20,8 @@ pub const options: listener.Options = listener.Options {
 }
 
 pub fn handle_connection(edit connection: listener.Connection) {
-  // Each reply is handed to the network before another request is carried out, since a printer can
-  // only ask again for its latest side.
+  // Each reply is handed to the network before another request is carried out, so it never waits
+  // for a later request to be saved.
   claim before respond(_, _) {
     after listener.Connection.send returned _ { listener.Connection.flush returned _ }
   }
