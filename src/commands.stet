@@ -181,6 +181,7 @@ fn next(edit state: State, step: Step) -> Text {
 }
 
 fn acknowledge(edit state: State, sheet: SheetNumber) -> Text {
+  claim never panics
   claim if is_valid(old state) { is_valid(state) and keeps_the_pile(old state, state) }
   claim if is_valid(old state) { keeps_the_sequence(old state, state) }
   claim succeeds == (state.printer.jam is none and sheet <= state.printer.path.printed)
@@ -228,6 +229,7 @@ fn jam(edit state: State, report: Report) -> Text {
 
 fn cleared(edit state: State) -> Text {
   spec before = old state.printer
+  claim never panics
   claim if is_valid(old state) { is_valid(state) }
   claim succeeds == (before.jam is not none or before.steps == 0)
   claim told(state) == Told {

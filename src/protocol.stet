@@ -13,6 +13,8 @@ pub type Command = submit(Ticket) | collect(SheetNumber)
 pub type PrinterCommand = next(Step) | acknowledge(SheetNumber) | jam(Report) | cleared
 
 pub fn parse(line: [u8]) -> Request {
+  claim never panics
+
   words = (line.utf8() else fail Refusal.unknown).words().list()
   if words.is_empty() or not is_command(words[0]) { fail Refusal.unknown }
   parse_words(words) else fail Refusal.bad
