@@ -12,6 +12,16 @@
 - **What does a jam during a restart resend?** Here it resends its own discards, and those of
   earlier jams that haven't been redone. So `RESEND` can name sheets that its `DISCARD` lines don't.
 - **Should jobs outlive the server?** Here they do, since a lost job would be missing from the tray.
+- **Should a collected job's name be remembered?** Here it isn't, so a `SUBMIT` that's repeated after
+  its job was collected prints it again. Remembering it would stop a deliberate reprint by that name.
+- **What if a jam's damage is in a collected job?** Here the whole report gets `ERR missing`, and
+  the spool stays `running` until the printer reports the jam without that sheet. It could instead
+  accept the jam, and discard everything above what was collected.
+- **Does a recovery have to list its whole restart sequence?** Here it lists 1,000 sides, and the
+  rest only come by `NEXT`. A whole one can have millions.
+- **Can every client be trusted?** Here anyone can act as the printer, queue billions of sheets that
+  can't be canceled, or hold every connection so that the printer can't call in. The alternative is
+  a token for the printer, a way to cancel, and closing idle connections when the server is full.
 
 ## Rules that must always hold
 1. Once I've removed the listed discards, the tray holds every sheet that I asked for exactly once,
@@ -21,7 +31,8 @@
 4. A jam costs me no more paper than it has to, and exactly what I threw away is resent.
 5. Every page is in each copy once, and reads in order, even when a booklet is folded.
 6. The printer is never given more sheets than it holds, and is never left stuck.
-7. A lost reply, a second connection or a crash of the server doesn't lose or double a sheet.
+7. A lost reply, a second connection or a crash of the server doesn't lose or double a sheet,
+   unless I repeat a job that has already been collected.
 
 ## Other rules
 - Jobs print in the order that they arrive, and can't be canceled.

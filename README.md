@@ -85,7 +85,7 @@ These hold of the commands, from a new spool through any series of requests.
 **The tray**
 - Once the listed discards are removed, what's left is every sheet up to the restart, once each, whole and in order.
 - Until it's collected, each acknowledged sheet has all the sides that its job asks for, with the right pages on them. A two-sided sheet is never sent as `only`.
-- Each page is printed once in a copy, where a reader would look for it, and blanks come only at the end. A copy has no spare sheet.
+- Each page is printed once in a copy, where a reader would look for it, and blanks come only at the end. Every sheet of a copy has a page on it.
 - The staple is on the last side of each copy of a stapled job, and nowhere else.
 
 **Printing**
@@ -93,7 +93,7 @@ These hold of the commands, from a new spool through any series of requests.
 - The printer is never given more sheets than it holds. It's only told to `WAIT` when it's full and has a finished sheet to acknowledge.
 - The next step gets `IDLE` exactly when every side of every requested sheet has been sent.
 - Asking for a step again gets the same side, and moves no paper.
-- Outside a jam, the printer's latest call isn't refused its next step, a repeat of the last one until that sheet is acknowledged, an `ACK` of a sheet whose sides were all sent, or a `JAM` that could be true and has no damage in a collected job. During a jam, the same report is accepted again, and so is `CLEARED`.
+- Outside a jam, the printer's latest call isn't refused its next step, a repeat of any step since the last jam until that sheet is acknowledged, an `ACK` of a sheet whose sides were all sent, or a `JAM` that could be true and has no damage in a collected job. During a jam, the same report is accepted again, and so is `CLEARED`.
 
 **Jams**
 - No sheet is kept unless all its sides were sent, it was acknowledged, and it's below any damage.
@@ -103,15 +103,19 @@ These hold of the commands, from a new spool through any series of requests.
 - After `CLEARED`, `NEXT` gives the listed sides at the listed steps, whatever else is requested, unless there's another jam.
 - No new sheet is begun, and the shape can't change, until every jam's discards have been redone.
 
+**Requests**
+- Only `ACK` acknowledges a sheet, only `COLLECT` collects one, only `SUBMIT` requests one, and only `HELLO` changes the shape or takes over from a connection. A jam keeps the report that began it, until `CLEARED`.
+- The printer can always call in with the shape that it had, even during a jam.
+
 **Saved jobs.** Jobs follow each other and never change, only requested sheets are fed, an acknowledged sheet is only redone after a jam, and a collected one never is. These four are also checked on every change, and nothing is saved if one is broken.
 
 ### Where the proofs stop
 - They suppose a printer that prints each side it takes once, puts each back on the oldest sheet in its loop, and keeps its sheets in order.
 - They trust the store's tables, and that it gives back what was saved. That a saved spool's jobs fit its counters isn't checked when it's loaded.
-- They begin with a parsed request, and end at the values that a reply is written from, apart from the words `IDLE`, `WAIT` and `MORE`.
-- They cover requests that don't panic. The two `panic` calls about a sheet with no job are proved to be out of reach, but others, such as an overflow, aren't.
+- They begin with a parsed request, and end at the values that a reply is written from, apart from the words `IDLE`, `WAIT` and `MORE`. Of a connection, they only show that no reply is held back while a later request is carried out.
+- They cover requests that don't panic. Parsing a line, `ACK` and `CLEARED` are proved not to, and the two `panic` calls about a sheet with no job are proved to be out of reach. Other panics, such as a counter that passes 2^56, aren't ruled out.
 
-The rest is only tested. That includes the text of requests and replies, putting a recovery's lines together, `STATUS` and `SHEET`, recognizing a repeated `SUBMIT` by its name, that every job gets finished in the end, and surviving crashes and second connections. Many of those are tried against a model printer that jams at random, in src/commands.tests.
+The rest is only tested. That includes the text of requests and replies, putting a recovery's lines together, `STATUS` and `SHEET`, recognizing a repeated `SUBMIT` by its name, that every job gets finished in the end, reading an older build's data, and surviving crashes and second connections. Many of those are tried against a model printer that jams at random, in src/commands.tests.
 
 ## The code
 - **layout.stet**, **job.stet** and **imprint.stet** put pages and staples on sheets, and **path.stet** orders their sides.
