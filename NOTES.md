@@ -1,50 +1,67 @@
 # Notes
 
 ## Open questions about the spec
-- **What spoils a stapled set?** The spec doesn't say. Here a set is stapled when its last sheet
-  reaches the tray, and any jam before that sheet is acknowledged spoils it, even if no paper was
-  moving. A damaged sheet spoils its set too, stapled already or not.
-- **Is a sheet good if it reached the tray but was never acknowledged?** Here it isn't, since the
-  server can't know that its back was printed. A printer that knows should acknowledge it before it
-  reports the jam.
-- **Can an acknowledged sheet turn out to be damaged?** Here it can. The sheets above it are then
-  redone too, even those of later jobs, since nobody is asked to slip a sheet into the pile.
-- **What does a jam during a restart resend?** Here it resends its own discards, and those of
-  earlier jams that haven't been redone. So `RESEND` can name sheets that its `DISCARD` lines don't.
-- **Should jobs outlive the server?** Here they do, since a lost job would be missing from the tray.
-- **Should a collected job's name be remembered?** Here it isn't, so a `SUBMIT` that's repeated after
-  its job was collected prints it again. Remembering it would stop a deliberate reprint by that name.
-- **What if a jam's damage is in a collected job?** Here the whole report gets `ERR missing`, and
-  the spool stays `running` until the printer reports the jam without that sheet. It could instead
-  accept the jam, and discard everything above what was collected.
-- **Does a recovery have to list its whole restart sequence?** Here it lists 1,000 sides, and the
-  rest only come by `NEXT`. A whole one can have millions.
-- **Can every client be trusted?** Here anyone can act as the printer, queue billions of sheets that
-  can't be canceled, or hold every connection so that the printer can't call in. The alternative is
-  a token for the printer, a way to cancel, and closing idle connections when the server is full.
+- **Should a `CANCEL` be able to say which job by that name it means?** Here it can't. If a cancel
+  removes a job and its reply is lost, and someone submits that name before the cancel is repeated,
+  the repeat cancels the new job. The server can't tell it from a cancel that's meant. The
+  alternative is an id in `SUBMIT`'s reply, which `CANCEL` could give.
 
 ## Rules that must always hold
-1. Once I've removed the listed discards, the tray holds every sheet that I asked for exactly once,
-   and in order.
+1. Once I've removed the listed discards, the tray holds every sheet that was asked for and not
+   canceled, exactly once and in order.
 2. A sheet that was printed on only one side is thrown away and redone in full.
 3. A spoiled stapled set restarts from its first sheet.
 4. A jam costs me no more paper than it has to, and exactly what I threw away is resent.
-5. Every page is in each copy once, and reads in order, even when a booklet is folded.
+5. Every page is in each copy once, and reads in order, even when a booklet is folded. A copy that
+   I cut short with `now` lacks just the pages of the sheets that it lost.
 6. The printer is never given more sheets than it holds, and is never left stuck.
 7. A lost reply, a second connection or a crash of the server doesn't lose or double a sheet,
-   unless I repeat a job that has already been collected.
+   unless I repeat a request for a job that has already been collected or removed.
+8. A cancel never drops a begun sheet or changes its number, pages or staple, and never costs
+   another job a sheet.
+9. Without `now`, a cancel never leaves me part of a copy.
 
 ## Other rules
-- Jobs print in the order that they arrive, and can't be canceled.
+**Jobs**
+- Jobs print in the order that they arrive, and outlive the server.
 - Copies are collated, and each starts on a new sheet.
-- A two-sided sheet with a blank back still goes round the duplex loop, and that back is sent.
 - A booklet is one folded signature, padded at its end to a multiple of four pages.
+- The same ticket under the same name is the same job, even if a cancel has shortened it.
+- Once a job is collected or removed, its name is forgotten, so a repeated `SUBMIT` queues it anew.
+
+**Cancels**
+- A sheet is begun once `NEXT` has given any side of it, even if a jam has since discarded it.
+- A job with no begun sheet is removed. Any other ends with the last copy that has a begun sheet, or
+  with `now`, at its last begun sheet. A cancel never lengthens a job.
+- Later jobs move up, so sheet numbers have no gaps. The sheets that stay are laid out as submitted.
+- A stapled set that's cut short gets no staple. For jams it's a set that ends where it was cut.
+- A cancel doesn't change a jam's instructions, and every jam's discards are still redone.
+- A cancel is saved before it's answered, and takes well under a second with 10,000 jobs queued.
+
+**Printing**
+- A two-sided sheet with a blank back still goes round the duplex loop, and that back is sent.
 - A one-sided sheet isn't fed until the duplex loop is empty.
 - No new sheet is begun until the discards of every jam so far have all their sides again.
 - The printer can't change its shape while it's jammed, holds sheets or has any jam's discards to redo.
 - A dropped connection isn't a jam. The printer calls in again and goes on.
-- A jam's instructions never change. To report more damage, clear that jam and report another.
+
+**Jams**
+- A set is stapled when its last sheet reaches the tray, and any jam before that sheet is
+  acknowledged spoils it, even if no paper was moving. A damaged sheet spoils its set too, stapled
+  already or not.
+- A sheet that reached the tray but was never acknowledged is discarded. A printer that knows it's
+  good should acknowledge it before it reports the jam.
+- An acknowledged sheet can turn out to be damaged. The sheets above it are then redone too, even
+  those of later jobs.
 - Damage to a sheet that wasn't acknowledged is listed as `unacknowledged` or `one-side`.
-- Damage can't be reported in a collected job, and nothing can be collected during a jam.
-- The same ticket under the same name is the same job. Once that's collected, the name is free.
+- A jam during a restart resends its own discards, and those of earlier jams that haven't been redone.
+- A jam's instructions never change. To report more damage, clear that jam and report another.
+- A report of damage in a collected job gets `ERR missing`, and the spool stays `running` until the
+  printer reports the jam without that sheet.
+- Nothing can be collected during a jam.
+
+**Limits**
+- A recovery lists 1,000 sides of its restart sequence, and the rest only come by `NEXT`.
+- The network is trusted. Anyone can act as the printer, queue billions of sheets, cancel any job, or
+  hold every connection so that the printer can't call in.
 - A connection is closed after ten silent minutes, `ERR down`, or a line that isn't a command.
