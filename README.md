@@ -43,11 +43,13 @@ There's one printer. It holds `capacity` sheets, of which `duplex` can be waitin
 Sheets are numbered from 1 across all jobs, in the order that they belong in the tray. A sheet keeps its number when it's redone.
 
 ## The protocol
-A request is one line of up to 256 bytes. A reply is one line too, except that a recovery runs to `END`.
+A request is one line of up to 256 bytes. A reply is one line too, except that a recovery and a list of jobs run to `END`.
 
 | Anyone can send | To |
 |-|-|
 | `SUBMIT name pages copies layout [stapled]` | Queue a job. The layout is `one-sided`, `two-sided` or `booklet`. A name has up to 64 letters, digits, `-`, `_` and `.`. Pages and copies go up to 100,000 |
+| `JOB name` | See a job, as `JOB name pages copies layout [stapled] sheets=a-b state` |
+| `JOBS [n]` | See that line for each job that isn't collected, in the order of the tray, leaving out those that end before sheet n. At most 1,000 are listed, and `MORE` says that there are others |
 | `SHEET n` | See what goes on a sheet |
 | `STATUS` | See whether the printer is `running` or `jammed`, the last sheet that was `collected`, acknowledged (`stacked`), `fed` and `requested`, and the printer's `next` step and `shape` |
 | `RECOVERY` | See the instructions for the current jam |
@@ -60,6 +62,8 @@ A request is one line of up to 256 bytes. A reply is one line too, except that a
 | `ACK n` | Say that every sheet up to n is whole and in the tray |
 | `JAM top [damaged n]` | Report a jam. `top` is the sheet that's now on top of the tray, in any condition. If the tray is empty, it's the last sheet that was collected, or 0. n is the lowest damaged sheet in the tray |
 | `CLEARED` | Say that the discards have been removed |
+
+A sheet is *begun* once `NEXT` has given any side of it, even if a jam has since discarded it. A job's state is `queued` if none of its sheets is begun, `done` if all are acknowledged and the current jam discards none of them, and otherwise `printing`.
 
 In a `SIDE` line, `leaf` is the sheet's place in its copy. Then comes `only`, `front` or `back`, with that face's pages from left to right. `staple` marks the last side of a stapled set.
 

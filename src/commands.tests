@@ -29,7 +29,9 @@ data Sheet { number: Int, ink: Text }
 // `restart` is the sheet to go back to if this one is lost.
 data Wanted { ink: Text, restart: Int }
 
-data Submitted { request: Text, reply: Text, last_sheet: Int }
+data Submitted { name: Text, ticket: Text, first_sheet: Int, last_sheet: Int }
+
+fn Submitted.sheets(self) -> Text { "sheets={@first_sheet}-{@last_sheet}" }
 
 type Room {
   state: State = State.new(),
@@ -42,6 +44,7 @@ type Room {
   promised: List<Text> = [],  // what's left of the restart sequence
   taken: List<Text> = [],  // the SIDE lines since the last jam
   owed: Set<Int> = Set(),  // the sheets that were thrown away, and don't have all their sides again
+  begun: Set<Int> = Set(),  // the sheets that NEXT has ever given a side of
   call: Size = 0,
   step: Int = 1,
   acknowledged: Int = 0,
@@ -60,6 +63,8 @@ fn Room.ask(edit self, line: Str) -> Text {
     :query(:status) => replies.status(@state)
     :query(:sheet(number)) => replies.sheet(@state, number)
     :query(:recovery) => replies.recovery(@state)
+    :query(:job(name)) => replies.job(@state, name)
+    :query(:jobs(from)) => replies.jobs(@state, from)
   }
 }
 
@@ -111,10 +116,10 @@ fn Room.submit(edit self, order: Order) {
   }
 
   finish = "{order.kind.name.replace("_", "-")}{if order.is_stapled { " stapled" } else { "" }}"
-  request = "SUBMIT {name} {pages} {copies} {finish}"
-  reply = "OK sheets={first}-{@wanted.size}"
-  expect @ask(request) == reply
-  @jobs.push(Submitted { request, reply, last_sheet: @wanted.size })
+  ticket = "{name} {pages} {copies} {finish}"
+  job = Submitted { name, ticket, first_sheet: first, last_sheet: @wanted.size }
+  expect @ask("SUBMIT {ticket}") == "OK {job.sheets()}"
+  @jobs.push(job)
 }
 
 // A client that lost its reply repeats a job, which may be anywhere short of being collected.
@@ -122,13 +127,39 @@ fn Room.submit_again(edit self, choice: Size) {
   waiting = @jobs.filter(job => job.last_sheet > @collected)
   if waiting.is_empty() { return }
   job = waiting[choice % waiting.size]
-  expect @ask(job.request) == job.reply
+  expect @ask("SUBMIT {job.ticket}") == "OK {job.sheets()}"
 }
 
 fn Room.check_status(edit self) {
   counts = "collected={@collected} stacked={@acknowledged} fed={@tray.size + @inside.size}"
   expect @ask("STATUS")
     == "STATUS running {counts} requested={@wanted.size} next={@step} shape={@capacity},{@duplex}"
+}
+
+// The sheets up to `good` are acknowledged, and aren't about to be thrown away.
+fn Room.check_jobs(edit self, good: Int) {
+  var listing = ""
+  for job in copy @jobs {
+    if job.last_sheet <= @collected {
+      expect @ask("JOB {job.name}") fails :missing
+      continue
+    }
+
+    is_begun = @begun.any(sheet => job.first_sheet <= sheet <= job.last_sheet)
+    progress = if not is_begun {
+      "queued"
+    } else if job.last_sheet <= good {
+      "done"
+    } else {
+      "printing"
+    }
+
+    line = "JOB {job.ticket} {job.sheets()} {progress}"
+    expect @ask("JOB {job.name}") == line
+    listing.add("{line}\n")
+  }
+
+  expect @ask("JOBS") == "{listing}END"
 }
 
 fn Room.check_sheets(edit self) {
@@ -185,6 +216,7 @@ fn Room.take_side(edit self, is_printed: Bool = true) -> Bool {
 
   words = line.words().list()
   number = number_in(words[2])
+  @begun.add(number)
   ink = if is_printed { words[6..].join(" ") } else { "{words[6].cut('=').0}=unprinted" }
   if words[6].starts_with("back") {
     at = @inside.find_where(sheet => not is_finished(sheet)) else panic("the loop is empty")
@@ -268,6 +300,7 @@ fn Room.jam(edit self, jam: Jam) {
   expect lines.first_where(line => line.starts_with("RESEND")).map(line => "{line}")
     == @owed.keys().max().map(last => "RESEND sheets={@tray.size + 1}-{last}")
 
+  @check_jobs(good: @tray.size)
   for _ in 0..2 { expect @ask("CLEARED") == "OK" }
   @step = 1
   @taken = []
@@ -316,6 +349,7 @@ fn check_run(duplex: Int, capacity: Int, events: [Event]) {
     }
 
     room.check_status()
+    room.check_jobs(good: room.acknowledged)
   }
 
   room.check_sheets()

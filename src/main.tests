@@ -87,6 +87,35 @@ test "a job that can't be saved isn't queued" {
   })
 }
 
+test "the queue is listed in the order of the tray, from any sheet on" {
+  with_server(
+    () => play(
+      "ann",
+      """
+        > JOBS
+        END
+        > JOB zine
+        ERR missing
+        > SUBMIT zine 7 2 booklet stapled
+        OK sheets=1-4
+        > SUBMIT memo 3 1 one-sided
+        OK sheets=5-7
+        > JOB memo
+        JOB memo 3 1 one-sided sheets=5-7 queued
+        > JOBS 4
+        JOB zine 7 2 booklet stapled sheets=1-4 queued
+        JOB memo 3 1 one-sided sheets=5-7 queued
+        END
+        > JOBS 5
+        JOB memo 3 1 one-sided sheets=5-7 queued
+        END
+        > JOBS 8
+        END
+        """,
+    )
+  )
+}
+
 // ## Printing
 
 test "the printer takes interleaved sides, across jobs, and no more than it holds" {

@@ -157,6 +157,14 @@ pub fn Printer.acknowledge(edit self, sheet: SheetNumber) {
   @sent.retain((_, side) => side.sheet > sheet)
 }
 
+pub type Progress = queued | printing | done
+
+// A job that was done is printing again as soon as a jam costs it a sheet.
+pub fn Printer.progress_of(self, job: Job) -> Progress {
+  if job.first_sheet > @path.last_begun() { return :queued }
+  if job.last_sheet() <= (@jam?.kept else @path.stacked) { :done } else { :printing }
+}
+
 // ## Jams
 
 pub fn Printer.check_not_jammed(self) {

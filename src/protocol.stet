@@ -8,7 +8,7 @@ import ./refusal { Refusal }
 
 pub type Request = query(Query) | command(Command) | hello(Shape) | printer(PrinterCommand)
 
-pub type Query = status | sheet(SheetNumber) | recovery
+pub type Query = status | sheet(SheetNumber) | recovery | job(Name) | jobs(from: SheetNumber)
 pub type Command = submit(Ticket) | collect(SheetNumber)
 pub type PrinterCommand = next(Step) | acknowledge(SheetNumber) | jam(Report) | cleared
 
@@ -22,7 +22,7 @@ pub fn parse(line: [u8]) -> Request {
 
 fn is_command(word: Str) -> Bool {
   word is "STATUS" | "SHEET" | "RECOVERY" | "SUBMIT" | "COLLECT" | "HELLO" | "NEXT" | "ACK" | "JAM"
-    | "CLEARED"
+    | "CLEARED" | "JOB" | "JOBS"
 }
 
 fn parse_words(words: [Str]) -> Request? {
@@ -30,6 +30,9 @@ fn parse_words(words: [Str]) -> Request? {
     ["STATUS"] => :query(:status)
     ["SHEET", sheet] => :query(:sheet(try parse_sheet(sheet)))
     ["RECOVERY"] => :query(:recovery)
+    ["JOB", name] => :query(:job(try Name.of(name)))
+    ["JOBS"] => :query(:jobs(1))
+    ["JOBS", sheet] => :query(:jobs(try parse_sheet(sheet)))
     ["SUBMIT", ..] => :command(:submit(try parse_ticket(words[1..])))
     ["COLLECT", sheet] => :command(:collect(try parse_sheet(sheet)))
     ["HELLO", capacity, duplex] => :hello(try parse_shape(capacity, duplex))

@@ -42,6 +42,11 @@ test "a jam report that's malformed or out of range is refused" {
   expect parse("JAM {arguments}") fails :bad
 }
 
+test "a question about jobs that's malformed or out of range is refused" {
+  line = each("JOB", "JOB a b", "JOB a=b", "JOBS 0", "JOBS x", "JOBS -1", "JOBS 1 2")
+  expect parse(line) fails :bad
+}
+
 expect parse("") fails :unknown
 expect parse("submit a 1 1 booklet") fails :unknown
 

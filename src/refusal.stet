@@ -2,7 +2,7 @@
 pub type Refusal =
   | unknown  // There's no such command.
   | bad  // An argument is missing, malformed or out of range.
-  | missing  // The spool has no such sheet, or it has been collected.
+  | missing  // The spool has no such sheet or job, or it has been collected.
   | exists  // A different job has that name.
   | full  // The spool has no room for another job.
   | busy  // The printer can't change its shape until it has finished the sheets that it began.

@@ -1,6 +1,6 @@
 // The text of the replies. README.md explains each field.
 import ./imprint { Imprint }
-import ./job { Job, SheetNumber }
+import ./job { Job, Name, SheetNumber, Ticket }
 import ./order { turn_of }
 import ./path { Side }
 import ./printer { Step }
@@ -12,6 +12,8 @@ import ./state { State }
 // like the others.
 const max_listed_sides = 1_000
 
+const max_listed_jobs = 1_000
+
 pub fn queued(job: Job) -> Text { "OK sheets={job.first_sheet}-{job.last_sheet()}" }
 
 pub fn status(state: State) -> Text {
@@ -20,6 +22,25 @@ pub fn status(state: State) -> Text {
   condition = if state.printer.jam is none { "running" } else { "jammed" }
   printer = "next={state.printer.steps + 1} shape={path.shape.capacity},{path.shape.duplex}"
   "STATUS {condition} {counts} requested={state.requested} {printer}"
+}
+
+pub fn job(state: State, name: Name) -> Text {
+  job_line(state, state.job_named(name) else fail Refusal.missing)
+}
+
+pub fn jobs(state: State, from: SheetNumber) -> Text {
+  found = state.jobs_from(from, max_listed_jobs + 1)
+  var lines = found.first_items(max_listed_jobs).map(listed => job_line(state, listed))
+  if found.size > max_listed_jobs { lines.push("MORE") }
+  lines.push("END")
+  lines.join("\n")
+}
+
+fn job_line(state: State, listed: Job) -> Text {
+  Ticket { name, pages, copies, layout, is_stapled } = listed.ticket
+  ticket = "{name} {pages} {copies} {layout.word}{if is_stapled { " stapled" } else { "" }}"
+  sheets = "sheets={listed.first_sheet}-{listed.last_sheet()}"
+  "JOB {ticket} {sheets} {state.printer.progress_of(listed).name}"
 }
 
 pub fn recovery(state: State) -> Text {

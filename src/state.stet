@@ -82,6 +82,11 @@ pub fn State.job_named(self, name: Name) -> Job? {
   job
 }
 
+// The first `limit` jobs that don't end before this sheet, in the order of the tray.
+pub fn State.jobs_from(self, sheet: SheetNumber, limit: Size) -> List<Job> {
+  @jobs.all().from(sheet).limit(limit).values()
+}
+
 pub spec fn State.has_jobs_in_line(self) -> Bool {
   queue.is_in_line(@jobs.contents(), @collected, @requested)
 }

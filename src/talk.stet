@@ -52,6 +52,8 @@ fn respond(request: Request, edit call: Size?) -> Text {
     :query(:status) => replies.status(database.state())
     :query(:sheet(number)) => replies.sheet(database.state(), number)
     :query(:recovery) => replies.recovery(database.state())
+    :query(:job(name)) => replies.job(database.state(), name)
+    :query(:jobs(from)) => replies.jobs(database.state(), from)
     :command(command) => change(state => commands.run(edit state, command))
     :hello(shape) => {
       (number, reply) = change(state => commands.call_in(edit state, shape))
