@@ -1,5 +1,5 @@
 // A job, and its place in the tray. Sheets are numbered from 1 across all jobs, in the order that
-// they belong in the tray, and a sheet keeps its number however often it's redone.
+// they belong in the tray. Once a sheet is begun, it keeps its number however often it's redone.
 import ./layout { Layout, PageCount }
 
 const max_copies = 100_000
@@ -27,7 +27,11 @@ pub fn Ticket.sheets_per_set(self) -> PageCount {
   @layout.sheets_for(@pages)
 }
 
-pub data Job { ticket: Ticket, first_sheet: SheetNumber }
+pub data Job {
+  ticket: Ticket,
+  first_sheet: SheetNumber,
+  canceled: Size = 0,  // how many sheets have been taken from its end
+} where canceled < ticket.sheets_per_set() * ticket.copies
 
 // Each copy is whole before the next one begins.
 pub spec fn Job.sheet_at(self, set: Int, leaf: Int) -> Int {
@@ -35,9 +39,10 @@ pub spec fn Job.sheet_at(self, set: Int, leaf: Int) -> Int {
 }
 
 pub fn Job.last_sheet(self) -> Int {
-  claim result == @sheet_at(@ticket.copies, @ticket.sheets_per_set()) and result >= @first_sheet
+  claim result == @sheet_at(@ticket.copies, @ticket.sheets_per_set()) - @canceled
+  claim result >= @first_sheet
 
-  @first_sheet + @ticket.sheets_per_set() * @ticket.copies - 1
+  @first_sheet + @ticket.sheets_per_set() * @ticket.copies - 1 - @canceled
 }
 
 pub fn Job.has_sheet(self, sheet: Int) -> Bool { @first_sheet <= sheet <= @last_sheet() }
@@ -59,4 +64,29 @@ pub fn Job.position_of(self, sheet: SheetNumber) -> Position {
   earlier = sheet - @first_sheet
   per_set = @ticket.sheets_per_set()
   Position { set: earlier / per_set + 1, leaf: earlier % per_set + 1 }
+}
+
+// ## Canceling
+
+// Where a cancel stops a job that has begun.
+pub type Stop = after_copy | now
+
+// How many sheets a cancel takes from this job's end, if the sheets up to `begun` are begun.
+pub fn Job.sheets_to_cancel(self, begun: Size, stop: Stop) -> Size {
+  if begun < @first_sheet { return @last_sheet() - @first_sheet + 1 }
+  if begun >= @last_sheet() { return 0 }
+
+  last = match stop {
+    :after_copy => begun + @ticket.sheets_per_set() - @position_of(begun).leaf
+    :now => begun
+  }
+
+  // An earlier cancel may have cut this copy short.
+  @last_sheet() - min(last, @last_sheet())
+}
+
+// What's left of this job without its last `count` sheets, which is none if that's all of them.
+pub fn Job.shortened(self, count: Size) -> Job? {
+  if @last_sheet() - count < @first_sheet { return none }
+  Job { ..self, canceled: @canceled + count }
 }
