@@ -40,7 +40,7 @@ Connect with any line client, such as `nc 127.0.0.1 9100`, and type the lines th
 ## The printer
 There's one printer. It holds `capacity` sheets, of which `duplex` can be waiting for their backs. It takes fronts until that loop is full, and then alternates, so a loop of three gives F1 F2 F3 B1 F4 B2 and so on. No sheet overtakes another, and each job follows the last with no gap.
 
-Sheets are numbered from 1 across all jobs, in the order that they belong in the tray. A sheet keeps its number when it's redone.
+Sheets are numbered from 1 across all jobs, in the order that they belong in the tray. A sheet keeps its number when it's redone, but until it's begun, canceling an earlier job moves it up.
 
 ## The protocol
 A request is one line of up to 256 bytes. A reply is one line too, except that a recovery and a list of jobs run to `END`.
@@ -48,7 +48,8 @@ A request is one line of up to 256 bytes. A reply is one line too, except that a
 | Anyone can send | To |
 |-|-|
 | `SUBMIT name pages copies layout [stapled]` | Queue a job. The layout is `one-sided`, `two-sided` or `booklet`. A name has up to 64 letters, digits, `-`, `_` and `.`. Pages and copies go up to 100,000 |
-| `JOB name` | See a job, as `JOB name pages copies layout [stapled] sheets=a-b state` |
+| `CANCEL name [now]` | Remove a job, or stop it if it has begun. The reply is `OK removed`, or `OK` and the sheets that it has left |
+| `JOB name` | See a job, as `JOB name pages copies layout [stapled] sheets=a-b state [canceled]` |
 | `JOBS [n]` | See that line for each job that isn't collected, in the order of the tray, leaving out those that end before sheet n. At most 1,000 are listed, and `MORE` says that there are others |
 | `SHEET n` | See what goes on a sheet |
 | `STATUS` | See whether the printer is `running` or `jammed`, the last sheet that was `collected`, acknowledged (`stacked`), `fed` and `requested`, and the printer's `next` step and `shape` |
@@ -63,7 +64,9 @@ A request is one line of up to 256 bytes. A reply is one line too, except that a
 | `JAM top [damaged n]` | Report a jam. `top` is the sheet that's now on top of the tray, in any condition. If the tray is empty, it's the last sheet that was collected, or 0. n is the lowest damaged sheet in the tray |
 | `CLEARED` | Say that the discards have been removed |
 
-A sheet is *begun* once `NEXT` has given any side of it, even if a jam has since discarded it. A job's state is `queued` if none of its sheets is begun, `done` if all are acknowledged and the current jam discards none of them, and otherwise `printing`.
+A sheet is *begun* once `NEXT` has given any side of it, even if a jam has since discarded it. A job's state is `queued` if none of its sheets is begun, `done` if all are acknowledged and the current jam discards none of them, and otherwise `printing`. `canceled` means that a cancel took sheets from it.
+
+A cancel removes a job that has no begun sheet, which frees its name and its place. Any other job ends with the last copy that has a begun sheet, or with `now`, at its last begun sheet, which still gets its back. The sheets that stay are laid out as submitted, so a stapled set that's cut short gets no staple. Later jobs move up. You can cancel during a jam, whose instructions don't change.
 
 In a `SIDE` line, `leaf` is the sheet's place in its copy. Then comes `only`, `front` or `back`, with that face's pages from left to right. `staple` marks the last side of a stapled set.
 
@@ -79,7 +82,7 @@ A recovery gives the last sheet to `keep`. Each `DISCARD` names some sheets, whe
 
 `RESEND` names the sheets that will be redone, including any that an earlier jam cost and that haven't been begun again. The `SIDE` lines after it are the restart sequence, which is what `NEXT` will give after `CLEARED`. At most 1,000 are listed, and `MORE` says that the sequence goes on.
 
-A refused request gets `ERR` and a word, which src/refusal.stet explains, and changes nothing. `ERR down` means that the server is full or couldn't save, and the request may or may not have taken effect. After that or a lost reply, connect again, say `HELLO` if you're the printer, and repeat the request. That's safe, except that a job which has since been collected would be queued anew.
+A refused request gets `ERR` and a word, which src/refusal.stet explains, and changes nothing. `ERR down` means that the server is full or couldn't save, and the request may or may not have taken effect. After that or a lost reply, connect again, say `HELLO` if you're the printer, and repeat the request. That's safe, except that a name is forgotten once its job is collected or removed. A repeated `SUBMIT` then queues it anew, and a repeated `CANCEL` gets `ERR missing`, or cancels a new job that has taken the name.
 
 Requests can be sent without waiting for their replies. Any step since the last jam can be repeated, until its sheet is acknowledged.
 

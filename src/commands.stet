@@ -18,9 +18,13 @@ pub fn run(edit state: State, command: Command) -> Text {
   claim if is_valid(old state) { is_valid(state) and keeps_the_pile(old state, state) }
   claim if is_valid(old state) { keeps_the_sequence(old state, state) }
 
-  // The claims of these two say when a request is refused.
+  // The claims of these three say when a request is refused.
   claim if fails {
-    if command is :submit(_) { State.submit failed } else { State.collect failed }
+    match command {
+      :submit(_) => State.submit failed
+      :collect(_) => State.collect failed
+      :cancel(_, _) => State.cancel failed
+    }
   }
 
   claim State.submit.calls.size <= 1
@@ -30,7 +34,7 @@ pub fn run(edit state: State, command: Command) -> Text {
 
   claim if succeeds {
     told(state) == match command {
-      :submit(_) => Told { ..told(old state), requested: state.requested }
+      :submit(_) | :cancel(_, _) => Told { ..told(old state), requested: state.requested }
       :collect(sheet) => Told { ..told(old state), collected: max(old state.collected, sheet) }
     }
   }
@@ -41,6 +45,7 @@ pub fn run(edit state: State, command: Command) -> Text {
       state.collect(sheet)
       "OK"
     }
+    :cancel(name, stop) => replies.canceled(state.cancel(name, stop))
   }
 }
 

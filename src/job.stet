@@ -90,3 +90,6 @@ pub fn Job.shortened(self, count: Size) -> Job? {
   if @last_sheet() - count < @first_sheet { return none }
   Job { ..self, canceled: @canceled + count }
 }
+
+// This job, once `count` sheets before it have been canceled.
+pub fn Job.moved_up(self, count: Size) -> Job { Job { ..self, first_sheet: @first_sheet - count } }

@@ -1,6 +1,8 @@
 // These tests run the real main on a simulated network, disk and clock.
 import tasks
-import server/scenarios { checkpoint, power_loss, send_sigterm, set_disk_fault, start, write_bytes }
+import server/scenarios {
+  checkpoint, kill, power_loss, send_sigterm, set_disk_fault, start, write_bytes,
+}
 
 with scenarios
 
@@ -390,6 +392,183 @@ test "damage can be reported in a finished job, until that job is collected" {
         STATUS jammed collected=2 stacked=5 fed=5 requested=6 next=6 shape=5,2
         """,
     )
+  })
+}
+
+// ## Cancels
+
+test "a queued job is removed for good, the next moves up, and its name is free" {
+  with_server(() => {
+    _ = send("before", "SUBMIT a 3 1 one-sided\nSUBMIT b 40 5000 two-sided")
+    expect send("before", "SUBMIT c 8 1 booklet stapled") == "OK sheets=100004-100005"
+    expect send("before", "CANCEL b") == "OK removed"
+    expect send("before", "CANCEL b") == "ERR missing"
+    kill()
+    start([])
+    play(
+      "after",
+      """
+        > JOBS
+        JOB a 3 1 one-sided sheets=1-3 queued
+        JOB c 8 1 booklet stapled sheets=4-5 queued
+        END
+        > SHEET 4
+        SHEET sheet=4 job=c copy=1/1 leaf=1/2 front=8,1 back=2,7
+        > SHEET 6
+        ERR missing
+        > SUBMIT b 40 5 two-sided
+        OK sheets=6-105
+        """,
+    )
+  })
+}
+
+test "a cancel finishes the copy that has begun, and a repeated SUBMIT restores nothing" {
+  with_server(() => {
+    _ = send("printer", "SUBMIT a 6 5 two-sided stapled\nSUBMIT b 1 1 one-sided\nHELLO 4 2")
+    take_sides("printer", 2)
+    play(
+      "printer",
+      """
+        > CANCEL a
+        OK sheets=1-3
+        > NEXT 1
+        SIDE 1 sheet=1 job=a copy=1/5 leaf=1/3 front=1
+        > NEXT 3
+        SIDE 3 sheet=1 job=a copy=1/5 leaf=1/3 back=2
+        > NEXT 4
+        SIDE 4 sheet=3 job=a copy=1/5 leaf=3/3 front=5
+        > NEXT 5
+        SIDE 5 sheet=2 job=a copy=1/5 leaf=2/3 back=4
+        > NEXT 6
+        SIDE 6 sheet=3 job=a copy=1/5 leaf=3/3 back=6 staple
+        > NEXT 7
+        SIDE 7 sheet=4 job=b copy=1/1 leaf=1/1 only=1
+        > NEXT 8
+        IDLE
+        > ACK 4
+        OK
+        > CANCEL a
+        OK sheets=1-3
+        > SUBMIT a 6 5 two-sided stapled
+        OK sheets=1-3
+        > SUBMIT a 6 1 two-sided stapled
+        ERR exists
+        > JOB a
+        JOB a 6 5 two-sided stapled sheets=1-3 done canceled
+        > COLLECT 3
+        OK
+        > CANCEL a
+        ERR missing
+        """,
+    )
+  })
+}
+
+test "a set that's cut short has no staple, and for jams it ends where it was cut" {
+  with_server(() => {
+    _ = send("printer", "SUBMIT a 6 5 two-sided stapled\nSUBMIT b 2 1 two-sided\nHELLO 4 2")
+    take_sides("printer", 2)
+    play(
+      "printer",
+      """
+        > CANCEL a
+        OK sheets=1-3
+        > CANCEL a now
+        OK sheets=1-2
+        > CANCEL a
+        OK sheets=1-2
+        > NEXT 3
+        SIDE 3 sheet=1 job=a copy=1/5 leaf=1/3 back=2
+        > NEXT 4
+        SIDE 4 sheet=3 job=b copy=1/1 leaf=1/1 front=1
+        > NEXT 5
+        SIDE 5 sheet=2 job=a copy=1/5 leaf=2/3 back=4
+        > NEXT 6
+        SIDE 6 sheet=3 job=b copy=1/1 leaf=1/1 back=2
+        > ACK 2
+        OK
+        > JAM 2
+        RECOVERY keep=2
+        DISCARD path sheets=3-3 unacknowledged
+        RESEND sheets=3-3
+        SIDE 1 sheet=3 job=b copy=1/1 leaf=1/1 front=1
+        SIDE 2 sheet=3 job=b copy=1/1 leaf=1/1 back=2
+        END
+        > CLEARED
+        OK
+        > JOB a
+        JOB a 6 5 two-sided stapled sheets=1-2 done canceled
+        > JAM 2 damaged 2
+        RECOVERY keep=0
+        DISCARD tray sheets=1-1 spoiled-set
+        DISCARD tray sheets=2-2 damaged
+        RESEND sheets=1-3
+        SIDE 1 sheet=1 job=a copy=1/5 leaf=1/3 front=1
+        SIDE 2 sheet=2 job=a copy=1/5 leaf=2/3 front=3
+        SIDE 3 sheet=1 job=a copy=1/5 leaf=1/3 back=2
+        SIDE 4 sheet=3 job=b copy=1/1 leaf=1/1 front=1
+        SIDE 5 sheet=2 job=a copy=1/5 leaf=2/3 back=4
+        SIDE 6 sheet=3 job=b copy=1/1 leaf=1/1 back=2
+        END
+        > JOB a
+        JOB a 6 5 two-sided stapled sheets=1-2 printing canceled
+        """,
+    )
+  })
+}
+
+test "a cancel during a jam doesn't change its instructions" {
+  with_server(() => {
+    _ = send("printer", "SUBMIT a 2 3 one-sided stapled\nSUBMIT b 1 1 one-sided\nHELLO 4 2")
+    take_sides("printer", 3)
+    expect send("printer", "ACK 1") == "OK"
+    instructions = send("printer", "JAM 1")
+    expect instructions.starts_with("RECOVERY keep=0\n")
+    expect instructions.contains("\nRESEND sheets=1-3\n")
+
+    expect send("ann", "CANCEL a") == "OK sheets=1-4"
+    expect send("ann", "RECOVERY") == instructions
+    expect send("printer", "CLEARED") == "OK"
+    expect send("printer", "NEXT 1\nNEXT 2\nNEXT 3")
+      == instructions.lines().filter(line => line.starts_with("SIDE")).join("\n")
+    expect send("printer", "NEXT 4") == "SIDE 4 sheet=4 job=a copy=2/3 leaf=2/2 only=2 staple"
+    expect send("printer", "ACK 4") == "OK"
+    expect send("printer", "NEXT 5") == "SIDE 5 sheet=5 job=b copy=1/1 leaf=1/1 only=1"
+  })
+}
+
+test "a cancel keeps the sheets that a jam discarded" {
+  with_server(() => {
+    _ = send("printer", "SUBMIT a 1 1 one-sided\nSUBMIT b 5 1 one-sided\nHELLO 4 2")
+    take_sides("printer", 3)
+    _ = send("printer", "JAM 0\nCLEARED")
+    play(
+      "ann",
+      """
+        > CANCEL b now
+        OK sheets=2-3
+        > CANCEL a
+        OK sheets=1-1
+        > JOBS
+        JOB a 1 1 one-sided sheets=1-1 printing
+        JOB b 5 1 one-sided sheets=2-3 printing canceled
+        END
+        > STATUS
+        STATUS running collected=0 stacked=0 fed=0 requested=3 next=1 shape=4,2
+        """,
+    )
+  })
+}
+
+test "a name that's missing or malformed is refused, and the connection stays open" {
+  with_server(() => {
+    for request in ["JOB x", "CANCEL x now"] { expect send("ann", request) == "ERR missing" }
+    for request in ["CANCEL", "CANCEL x later", "JOB", "JOBS 0", "JOBS x"] {
+      expect send("ann", request) == "ERR bad"
+    }
+
+    expect send("ann", "JOBS") == "END"
   })
 }
 

@@ -47,6 +47,11 @@ test "a question about jobs that's malformed or out of range is refused" {
   expect parse(line) fails :bad
 }
 
+test "a cancel that's malformed is refused" {
+  expect parse("CANCEL {each("", "a later", "a now now", "a=b", "a".repeat(65))}") fails :bad
+}
+
+expect parse("CANCEL now") == :command(:cancel("now", :after_copy))
 expect parse("") fails :unknown
 expect parse("submit a 1 1 booklet") fails :unknown
 

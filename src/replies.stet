@@ -16,6 +16,8 @@ const max_listed_jobs = 1_000
 
 pub fn queued(job: Job) -> Text { "OK sheets={job.first_sheet}-{job.last_sheet()}" }
 
+pub fn canceled(left: Job?) -> Text { queued(left else return "OK removed") }
+
 pub fn status(state: State) -> Text {
   path = state.printer.path
   counts = "collected={state.collected} stacked={path.stacked} fed={path.fed}"
@@ -40,7 +42,8 @@ fn job_line(state: State, listed: Job) -> Text {
   Ticket { name, pages, copies, layout, is_stapled } = listed.ticket
   ticket = "{name} {pages} {copies} {layout.word}{if is_stapled { " stapled" } else { "" }}"
   sheets = "sheets={listed.first_sheet}-{listed.last_sheet()}"
-  "JOB {ticket} {sheets} {state.printer.progress_of(listed).name}"
+  progress = state.printer.progress_of(listed)
+  "JOB {ticket} {sheets} {progress.name}{if listed.canceled > 0 { " canceled" } else { "" }}"
 }
 
 pub fn recovery(state: State) -> Text {

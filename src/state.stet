@@ -2,7 +2,7 @@
 import server/saved_state
 import server/store
 import ./imprint { Imprint }
-import ./job { Job, Name, SheetNumber, Ticket }
+import ./job { Job, Name, SheetNumber, Stop, Ticket }
 import ./order { turn_of }
 import ./path { Path, Side, Upcoming }
 import ./printer { Printer }
@@ -42,6 +42,7 @@ pub State is saved_state.Stored {
     jobs_follow_on = after.jobs.all_changes(
       before.jobs,
       (key, old_job, new_job) => match (old_job, new_job) {
+        _ if after.requested < before.requested => fits_a_cancel(before, after, key)
         (none, some(job)) => job.first_sheet == before.requested + 1
           and job.last_sheet() == key
           and key == after.requested
@@ -50,7 +51,7 @@ pub State is saved_state.Stored {
       },
     )
     tx.guard_rule(
-      "a job follows the last one, and stays as it is until it's collected",
+      "a job follows the last one, and until it's collected, only a cancel changes it",
       jobs_follow_on,
     )
 
@@ -73,6 +74,32 @@ pub State is saved_state.Stored {
       }
     }
   }
+}
+
+// Whether a cancel could have changed this row. Each job that it touches ends sooner by as many
+// sheets as `requested` fell, and none of those was begun.
+fn fits_a_cancel(before: State, after: State, key: Int) -> Bool {
+  count = before.requested - after.requested
+  begun = before.printer.path.last_begun()
+  if before.jobs.get(key) is some(job) {
+    is_removed = job.first_sheet + count == key + 1
+    if key - count < begun { return false }
+    if not is_removed and not ends_sooner(job, after.jobs.get(key - count), count, begun) {
+      return false
+    }
+  }
+
+  job = after.jobs.get(key) else return true
+  follows_on = job.first_sheet - 1 == after.collected or after.jobs.has(job.first_sheet - 1)
+  follows_on and before.jobs.get(key + count) is some(was) and ends_sooner(was, job, count, begun)
+}
+
+// The job has lost its last `count` sheets, or else it has moved up by that many.
+fn ends_sooner(was: Job, now: Job?, count: Int, begun: Size) -> Bool {
+  now is some(job)
+    and job.ticket == was.ticket
+    and job.last_sheet() == was.last_sheet() - count
+    and (job.first_sheet == was.first_sheet or begun < job.first_sheet == was.first_sheet - count)
 }
 
 // ## Jobs
@@ -187,6 +214,31 @@ pub fn State.collect(edit self, sheet: SheetNumber) {
 
   _ = @jobs.remove_range(:before(sheet + 1))
   @collected = sheet
+}
+
+// Takes sheets that aren't begun from the end of a job, and returns what's left of it.
+pub fn State.cancel(edit self, name: Name, stop: Stop) -> Job? {
+  job = @job_named(name) else fail Refusal.missing
+  count = job.sheets_to_cancel(@printer.path.last_begun(), stop)
+  if count == 0 { return job }
+
+  left = job.shortened(count)
+  @jobs.remove(job.last_sheet())
+  if left is some(rest) { @jobs.insert(rest.last_sheet(), rest) }
+  @move_up(job.last_sheet(), count)
+  left
+}
+
+// Closes the gap of `count` sheets that ends at sheet `gap_end`. The earliest job goes first, so
+// each one's new key is free.
+fn State.move_up(edit self, gap_end: Int, count: Size) {
+  for key in @jobs.keys_in(:between(gap_end + 1, @requested + 1)) {
+    job = @jobs.get(key) else panic("a job stays where it is until its turn")
+    @jobs.remove(key)
+    @jobs.insert(key - count, job.moved_up(count))
+  }
+
+  @requested -= count
 }
 
 // ## Jams

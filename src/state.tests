@@ -38,14 +38,17 @@ test "each sheet's job is found, until it's collected" {
 // These tests break each rule on purpose, which the commands never do.
 
 fn is_allowed(make_edit: fn(edit State) fails Refusal) -> Bool {
-  before = half_printed()
+  is_allowed_from(half_printed(), make_edit)
+}
+
+fn is_allowed_from(before: State, make_edit: fn(edit State) fails Refusal) -> Bool {
   var after = copy before, tx = saved_state.fake_tx("", Moment.epoch())
   make_edit(edit after)
   saved_state.run_rules(before, after, edit tx)
   tx.broken_rule is none
 }
 
-test "a job can't overlap another, change or vanish" {
+test "without a cancel, a job can't overlap another, change or vanish" {
   expect is_allowed(state => { _ = state.submit(one_sheet("c")) })
   expect not is_allowed(state => {
     state.requested = 3
@@ -57,6 +60,43 @@ test "a job can't overlap another, change or vanish" {
   })
 
   expect not is_allowed(state => state.jobs.remove(2))
+}
+
+// Job a has sheets 1 to 3, b has 4 and 5, and c has 6. A jam has cost the first two.
+fn partly_begun() -> State {
+  var state = State.new()
+  _ = state.submit(Ticket { ..one_sheet("a"), copies: 3 })
+  _ = state.submit(Ticket { ..one_sheet("b"), copies: 2 })
+  _ = state.submit(one_sheet("c"))
+  state.printer.call_in(Shape { capacity: 3, duplex: 1 })
+  for step in 1..=2 { _ = state.printer.take_side(step, :one_sided) }
+  state.printer.report_jam(Report { top: 0, damaged: none }, state.job_of(1))
+  state.printer.clear_jam()
+  state
+}
+
+test "a cancel can't take a sheet that was begun, even one that a jam discarded" {
+  count = each<Size>(1, 2, 3)
+  expect (count == 1) == is_allowed_from(partly_begun(), state => {
+    left = state.job_of(3)?.shortened(count)
+    state.jobs.remove(3)
+    if left is some(rest) { state.jobs.insert(rest.last_sheet(), rest) }
+    state.move_up(3, count)
+  })
+}
+
+test "a cancel can't change another job, or cost it a sheet" {
+  slip = each("none", "changes", "drops", "shortens")
+  expect (slip == "none") == is_allowed_from(partly_begun(), state => {
+    _ = state.cancel("a", :now)
+    match slip {
+      "changes" => _ = state.jobs.update(4, job => { job.ticket.layout = :booklet })
+      "drops" => state.jobs.remove(4)
+      "shortens" =>
+        _ = state.jobs.update(4, job => { job = Job { ..job, first_sheet: 4, canceled: 1 } })
+      else => {}
+    }
+  })
 }
 
 test "a sheet that nobody asked for can't be fed" {
