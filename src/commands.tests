@@ -9,6 +9,7 @@ data Order { pages: Few, copies: Few, kind: Kind, is_stapled: Bool }
 type Event =
   | submit(Order)
   | submit_again(job: Few)
+  | cancel(Cancel)
   | print(sides: Few)
   | ask_again
   | land(sheets: Few)
@@ -17,19 +18,28 @@ type Event =
   | jam(Jam)
   | call_in(duplex: Few, spare: Few)
 
+data Cancel { job: Few, is_now: Bool }
+
 data Jam {
-  takes_a_side: Bool,  // It takes one more side, which never gets onto the paper.
-  pushed_out: Few,     // This many sheets go into the tray as they are.
-  damage_depth: Few?,  // This far down the tray, a sheet is damaged.
+  takes_a_side: Bool,      // It takes one more side, which never gets onto the paper.
+  pushed_out: Few,         // This many sheets go into the tray as they are.
+  damage_depth: Few?,      // This far down the tray, a sheet is damaged.
+  cancel: Cancel? = none,  // Someone cancels a job before the jam is cleared.
 }
 
 // `ink` is what's printed on the sheet, as in "job=a front=4,1 back=2,3 staple".
 data Sheet { number: Int, ink: Text }
 
 // `restart` is the sheet to go back to if this one is lost.
-data Wanted { ink: Text, restart: Int }
+data Wanted { ink: Text, restart: Int, ends_a_copy: Bool }
 
-data Submitted { name: Text, ticket: Text, first_sheet: Int, last_sheet: Int }
+data Submitted {
+  name: Text,
+  ticket: Text,
+  first_sheet: Int,
+  last_sheet: Int,
+  is_canceled: Bool = false,
+}
 
 fn Submitted.sheets(self) -> Text { "sheets={@first_sheet}-{@last_sheet}" }
 
@@ -101,7 +111,9 @@ fn one_copy(kind: Kind, page_count: Int) -> List<Text> {
 }
 
 fn Room.submit(edit self, order: Order) {
-  name = "job-{@jobs.size}"
+  // A removed job's name is used again.
+  names = List.filled_by(@jobs.size + 1, at => "job-{at}")
+  name = names.first_where(free => @jobs.all(job => job.name != free)) else panic("one is spare")
   pages = order.pages + 1
   copies = order.copies % 3 + 1
   first = @wanted.size + 1
@@ -109,9 +121,10 @@ fn Room.submit(edit self, order: Order) {
     set_start = @wanted.size + 1
     sheets = one_copy(order.kind, pages)
     for at, faces in sheets {
-      staple = if order.is_stapled and at == sheets.size - 1 { " staple" } else { "" }
+      ends_a_copy = at == sheets.size - 1
+      staple = if order.is_stapled and ends_a_copy { " staple" } else { "" }
       restart = if order.is_stapled { set_start } else { set_start + at }
-      @wanted.push(Wanted { ink: "job={name} {faces}{staple}", restart })
+      @wanted.push(Wanted { ink: "job={name} {faces}{staple}", restart, ends_a_copy })
     }
   }
 
@@ -128,6 +141,49 @@ fn Room.submit_again(edit self, choice: Size) {
   if waiting.is_empty() { return }
   job = waiting[choice % waiting.size]
   expect @ask("SUBMIT {job.ticket}") == "OK {job.sheets()}"
+}
+
+fn Room.cancel(edit self, cancel: Cancel) {
+  if @jobs.is_empty() { return }
+  at = cancel.job % @jobs.size
+  job = @jobs[at]
+  request = "CANCEL {job.name}{if cancel.is_now { " now" } else { "" }}"
+  if job.last_sheet <= @collected {
+    expect @ask(request) fails :missing
+    return
+  }
+
+  own = @begun.keys().filter(sheet => job.first_sheet <= sheet <= job.last_sheet)
+  last_begun = own.max() else {
+    @drop_sheets(job.first_sheet, job.last_sheet)
+    _ = @jobs.remove(at)
+    expect @ask(request) == "OK removed"
+    expect @ask(request) fails :missing
+    return
+  }
+
+  var last = last_begun
+  while not cancel.is_now and last < job.last_sheet and not @wanted[last - 1].ends_a_copy {
+    last += 1
+  }
+
+  @drop_sheets(last + 1, job.last_sheet)
+  @jobs[at].last_sheet = last
+  if last < job.last_sheet { @jobs[at].is_canceled = true }
+  for _ in 0..2 { expect @ask(request) == "OK {@jobs[at].sheets()}" }
+}
+
+// Nobody wants these sheets any more, and the ones after them move up.
+fn Room.drop_sheets(edit self, first: Int, last: Int) {
+  count = last - first + 1
+  @wanted.remove_range(first - 1, last)
+  for edit later in @wanted[first - 1..] { later.restart -= count }
+  for edit job in @jobs {
+    if job.first_sheet > last {
+      job.first_sheet -= count
+      job.last_sheet -= count
+    }
+  }
 }
 
 fn Room.check_status(edit self) {
@@ -154,7 +210,8 @@ fn Room.check_jobs(edit self, good: Int) {
       "printing"
     }
 
-    line = "JOB {job.ticket} {job.sheets()} {progress}"
+    line =
+      "JOB {job.ticket} {job.sheets()} {progress}{if job.is_canceled { " canceled" } else { "" }}"
     expect @ask("JOB {job.name}") == line
     listing.add("{line}\n")
   }
@@ -274,6 +331,7 @@ fn Room.jam(edit self, jam: Jam) {
   }
 
   instructions = @ask(report)
+  if jam.cancel is some(cancel) { @cancel(cancel) }
   expect @ask(report) == instructions
   expect @ask("RECOVERY") == instructions
   lines = instructions.lines()
@@ -339,6 +397,7 @@ fn check_run(duplex: Int, capacity: Int, events: [Event]) {
     match event {
       :submit(order) => room.submit(order)
       :submit_again(job) => room.submit_again(job)
+      :cancel(cancel) => room.cancel(cancel)
       :print(sides) => for _ in 0..sides { _ = room.take_side() }
       :ask_again => room.ask_again()
       :land(sheets) => for _ in 0..sheets { room.land() }
@@ -375,13 +434,17 @@ test "whatever happens, the tray ends up with every sheet once and in order" (
   check_run(duplex + 1, duplex + 1 + spare, [Event.submit(first)] + events)
 }
 
-test "a jam at any side of a mixed queue is recovered from, and so is another in the restart" {
-  is_stapled = each(true, false)
+// Four jobs of mixed layouts, and the printing of their first sides.
+fn mixed_queue(is_stapled: Bool, sides: Int) -> List<Event> {
   var events =
     Kind.all.reversed().map(kind => Event.submit(Order { pages: 4, copies: 1, kind, is_stapled }))
   events.push(:submit(Order { pages: 2, copies: 0, kind: :two_sided, is_stapled }))
-  for _ in 0..each(0..35) { events.extend([:acknowledge, :land(1), :print(1)]) }
+  for _ in 0..sides { events.extend([:acknowledge, :land(1), :print(1)]) }
+  events
+}
 
+test "a jam at any side of a mixed queue is recovered from, and so is another in the restart" {
+  var events = mixed_queue(each(true, false), each(0..35))
   jam = Jam {
     takes_a_side: each(true, false),
     pushed_out: each(0, 2),
@@ -390,5 +453,19 @@ test "a jam at any side of a mixed queue is recovered from, and so is another in
 
   events.extend([:jam(jam), :print(each<Few>(0, 1, 4)), :land(1), :acknowledge, :jam(jam)])
   events.push(:call_in(0, 0))
+  check_run(3, 5, events)
+}
+
+test "any job can be canceled at any side of a mixed queue, before, during or after a jam" {
+  var events = mixed_queue(is_stapled: true, each(0..35))
+  cancel = Cancel { job: each<Few>(0, 1, 2, 3), is_now: each(true, false) }
+  jam = Jam { takes_a_side: false, pushed_out: 1, damage_depth: 1 }
+  events.append(
+    each<List<Event>>(
+      [:cancel(cancel), :print(3), :land(3), :acknowledge, :jam(jam)],
+      [:jam(Jam { ..jam, cancel })],
+      [:jam(jam), :print(1), :cancel(cancel), :ask_again],
+    )
+  )
   check_run(3, 5, events)
 }
