@@ -653,6 +653,43 @@ test "whatever fails, a job that two connections send at once is saved before ei
   })
 }
 
+test "whatever fails, a job is shortened once, and the next moves up once" {
+  with_server(() => {
+    _ = send("printer", "SUBMIT a 2 3 one-sided\nSUBMIT b 1 1 one-sided\nHELLO 3 2\nNEXT 1")
+    expect send_through_faults("CANCEL a") == "OK sheets=1-2"
+    expect send("again", "JOB b") == "JOB b 1 1 one-sided sheets=3-3 queued"
+  })
+}
+
+test "whatever fails, a job that two connections remove at once is gone before either is told so" {
+  with_server(() => {
+    _ = send("ann", "SUBMIT a 3 1 one-sided\nSUBMIT b 1 1 one-sided")
+    queued = send("ann", "JOBS")
+    replies = simulate(() => tasks.map_index(2, i => send("client-{i}", "CANCEL a")))
+    expect replies.all(reply => reply is "" | "ERR down" | "OK removed" | "ERR missing")
+    expect replies.count(reply => reply == "OK removed") <= 1
+
+    power_loss()
+    start([])
+    listed = send("after", "JOBS")
+    is_answered = replies.any(reply => reply is "OK removed" | "ERR missing")
+    expect listed == "JOB b 1 1 one-sided sheets=1-1 queued\nEND"
+      or (listed == queued and not is_answered)
+  })
+}
+
+test "when a job is canceled just as it's begun, it's removed only if the printer didn't get it" {
+  with_server(() => {
+    _ = send("printer", "SUBMIT a 2 3 one-sided\nSUBMIT b 1 1 one-sided\nHELLO 3 2")
+    (cancel, side) = simulate(
+      only: [],
+      () => tasks.all(() => send("ann", "CANCEL a"), () => send("printer", "NEXT 1")),
+    )
+    expect (cancel == "OK removed" and side == "SIDE 1 sheet=1 job=b copy=1/1 leaf=1/1 only=1")
+      or (cancel == "OK sheets=1-2" and side == "SIDE 1 sheet=1 job=a copy=1/3 leaf=1/2 only=1")
+  })
+}
+
 test "when a job is collected just as its damage is reported, only one of the two is accepted" {
   with_server(() => {
     _ = send("printer", "SUBMIT note 1 1 one-sided\nHELLO 3 2\nNEXT 1\nACK 1")

@@ -1,5 +1,5 @@
 // Runs the built server at its limits: a full spool, the largest job, the largest printer, damage
-// at the very bottom of the tray, and a kill in the middle of the jam.
+// at the very bottom of the tray, a kill in the middle of the jam, and cancels that move every job.
 import exec
 import net
 import settings
@@ -87,7 +87,42 @@ fn recover(edit connection: listener.Connection) {
   check(edit connection, "SUBMIT late 1 1 one-sided", "OK sheets=2500010000-2500010000")
 }
 
+fn check_cancel(edit connection: listener.Connection, arguments: Str, expected: Str) {
+  started = Clock.monotonic()
+  check(edit connection, "CANCEL {arguments}", expected)
+  took = Clock.monotonic() - started
+  if took >= 1s { panic("CANCEL {arguments} took {took}") }
+}
+
+// The spool begins with `huge`, which has 1,000 sheets begun, and `late`.
+fn fill_and_cancel(edit connection: listener.Connection) {
+  for job in 1..small_jobs {
+    check(edit connection, "SUBMIT {job.zero_pad(64)} 100000 100000 one-sided stapled", "OK")
+  }
+
+  check(edit connection, "SUBMIT last 1 1 one-sided", "ERR full")
+  check_cancel(edit connection, "huge", "OK sheets=10000-34999")
+  check_cancel(edit connection, "huge now", "OK sheets=10000-10999")
+  check_cancel(edit connection, "late", "OK removed")
+  check(edit connection, "SUBMIT last 1 1 one-sided", "OK sheets=99980000011000-99980000011000")
+}
+
+fn list_jobs(edit connection: listener.Connection) {
+  check(
+    edit connection,
+    "JOBS",
+    "JOB huge 100000 100000 booklet stapled sheets=10000-10999 printing canceled",
+  )
+  lines = read_through_end(edit connection)
+  next = "JOB {1.zero_pad(64)} 100000 100000 one-sided stapled sheets=11000-10000010999 queued"
+  if lines.size != 1_001 or lines[0] != next or lines[999] != "MORE" { panic("the list is wrong") }
+
+  check(edit connection, "JOB last", "JOB last 1 1 one-sided sheets=99980000011000-99980000011000 ")
+}
+
 fn main() {
   with_server(is_killed: true, connection => fill_and_jam(edit connection))
   with_server(is_killed: false, connection => recover(edit connection))
+  with_server(is_killed: true, connection => fill_and_cancel(edit connection))
+  with_server(is_killed: false, connection => list_jobs(edit connection))
 }

@@ -1,0 +1,25 @@
+// The lines for the jobs from j`first` to j`last`, which have one sheet each, once j1 is removed.
+fn listing(first: Int, last: Int) -> Text {
+  lines = List.filled_by(last - first + 1, at => {
+    sheet = first + at - 1
+    "JOB j{sheet + 1} 1 1 one-sided sheets={sheet}-{sheet} queued"
+  })
+
+  lines.join("\n")
+}
+
+fn one_sheet(name: Name) -> Ticket {
+  Ticket { name, pages: 1, copies: 1, layout: :one_sided, is_stapled: false }
+}
+
+test "a cancel makes room in a full spool, which is listed 1,000 jobs at a time" {
+  var state = State.new()
+  for number in 1..=10_000 { _ = state.submit(one_sheet("j{number}")) }
+
+  expect canceled(state.cancel("j1", :after_copy)) == "OK removed"
+  expect jobs(state, 1) == "{listing(2, 1_001)}\nMORE\nEND"
+  expect jobs(state, 8_999) == "{listing(9_000, 9_999)}\nMORE\nEND"
+  expect jobs(state, 9_000) == "{listing(9_001, 10_000)}\nEND"
+  expect jobs(state, 10_000) == "END"
+  expect queued(state.submit(one_sheet("k"))) == "OK sheets=10000-10000"
+}
