@@ -10,13 +10,16 @@ import ./recovery { Report }
 import ./refusal { Refusal }
 import ./replies
 import ./specs {
-  describes, is_valid, is_wanted, keeps_the_pile, keeps_the_sequence, owed, Told, told, unsent,
+  describes, is_valid, is_wanted, keeps_the_pile, keeps_the_sequence, keeps_what_is_begun, owed,
+  Told, told, unsent,
 }
 import ./state { State }
 
 pub fn run(edit state: State, command: Command) -> Text {
   claim if is_valid(old state) { is_valid(state) and keeps_the_pile(old state, state) }
   claim if is_valid(old state) { keeps_the_sequence(old state, state) }
+
+  claim if is_valid(old state) { keeps_what_is_begun(old state, state) }
 
   // The claims of these three say when a request is refused.
   claim if fails {
@@ -32,6 +35,20 @@ pub fn run(edit state: State, command: Command) -> Text {
     any State.submit(_, given) returned job { given == ticket and result == replies.queued(job) }
   }
 
+  // A cancel gets the spool as it was, and nothing changes it afterwards.
+  claim if command is :cancel(name, stop) {
+    if succeeds {
+      any State.cancel(_, named, asked) returned rest {
+        named == name and asked == stop and result == replies.canceled(rest)
+      }
+    }
+  } else {
+    State.cancel never called
+  }
+
+  claim before State.cancel(given, _, _) { identical(given, old state) }
+  claim every State.cancel(after_it, _, _) returned _ { identical(after_it, state) }
+
   claim if succeeds {
     told(state) == match command {
       :submit(_) | :cancel(_, _) => Told { ..told(old state), requested: state.requested }
@@ -45,7 +62,18 @@ pub fn run(edit state: State, command: Command) -> Text {
       state.collect(sheet)
       "OK"
     }
-    :cancel(name, stop) => replies.canceled(state.cancel(name, stop))
+    :cancel(name, stop) => {
+      left = state.cancel(name, stop)
+      prove if is_valid(old state) {
+        is_valid(state)
+          and keeps_the_pile(old state, state)
+          and keeps_the_sequence(old state, state)
+      } by {
+        specs.only_begun_sheets_matter(old state, state)
+      }
+
+      replies.canceled(left)
+    }
   }
 }
 

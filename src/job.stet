@@ -71,8 +71,25 @@ pub fn Job.position_of(self, sheet: SheetNumber) -> Position {
 // Where a cancel stops a job that has begun.
 pub type Stop = after_copy | now
 
+// Where the owner wants a canceled job to end. That's before its first sheet, if it's to be
+// removed.
+pub spec fn Job.should_end_at(self, end: Int, begun: Int, stop: Stop) -> Bool {
+  if begun < @first_sheet { return end == @first_sheet - 1 }
+  if stop is :now or begun >= @last_sheet() { return end == min(begun, @last_sheet()) }
+
+  set = (begun - @first_sheet) / @ticket.sheets_per_set() + 1
+  end == min(@sheet_at(set + 1, 1) - 1, @last_sheet())
+}
+
 // How many sheets a cancel takes from this job's end, if the sheets up to `begun` are begun.
 pub fn Job.sheets_to_cancel(self, begun: Size, stop: Stop) -> Size {
+  spec end = @last_sheet() - result
+  claim @should_end_at(end, begun, stop)
+  claim end >= @first_sheet - 1 and (result == 0 or end >= begun)
+  claim if stop is :after_copy and result > 0 {
+    (end + 1 - @first_sheet) % @ticket.sheets_per_set() == 0
+  }
+
   if begun < @first_sheet { return @last_sheet() - @first_sheet + 1 }
   if begun >= @last_sheet() { return 0 }
 
@@ -87,9 +104,30 @@ pub fn Job.sheets_to_cancel(self, begun: Size, stop: Stop) -> Size {
 
 // What's left of this job without its last `count` sheets, which is none if that's all of them.
 pub fn Job.shortened(self, count: Size) -> Job? {
+  claim (result is none) == (@last_sheet() - count < @first_sheet)
+  claim if result is some(rest) { rest.is_start_of(self, count) }
+
   if @last_sheet() - count < @first_sheet { return none }
   Job { ..self, canceled: @canceled + count }
 }
 
 // This job, once `count` sheets before it have been canceled.
-pub fn Job.moved_up(self, count: Size) -> Job { Job { ..self, first_sheet: @first_sheet - count } }
+pub fn Job.moved_up(self, count: Size) -> Job {
+  claim result.is_moved_from(self, count)
+
+  Job { ..self, first_sheet: @first_sheet - count }
+}
+
+pub spec fn Job.is_start_of(self, was: Job, count: Int) -> Bool {
+  @ticket == was.ticket
+    and @first_sheet == was.first_sheet
+    and @last_sheet() == was.last_sheet() - count
+    and @canceled == was.canceled + count
+}
+
+pub spec fn Job.is_moved_from(self, was: Job, count: Int) -> Bool {
+  @ticket == was.ticket
+    and @first_sheet == was.first_sheet - count
+    and @last_sheet() == was.last_sheet() - count
+    and @canceled == was.canceled
+}

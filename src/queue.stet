@@ -50,3 +50,49 @@ pub proof fn each_sheet_has_a_job(
     each_sheet_has_a_job(jobs, collected, requested, sheet + 1)
   }
 }
+
+// ## Canceling
+
+// There's a job now just if there was one, and it has moved up by `count` sheets.
+pub spec fn has_moved(was: Job?, now: Job?, count: Int) -> Bool {
+  match (was, now) {
+    (some(before), some(after)) => after.is_moved_from(before, count)
+    (none, none) => true
+    else => false
+  }
+}
+
+// `job` has lost its last `count` sheets, the jobs after it have moved up, and that's all.
+pub spec fn is_cut(
+  before: SpecMap<Int, Job>,
+  after: SpecMap<Int, Job>,
+  job: Job,
+  count: Int,
+) -> Bool {
+  end = job.last_sheet() - count
+  before.get(job.last_sheet()) == job
+    and count > 0
+    and end >= job.first_sheet - 1
+    and every key: Int {
+      if key > end {
+        has_moved(before.get(key + count), after.get(key), count)
+      } else if key == end and end >= job.first_sheet {
+        after.get(key) is some(rest) and rest.is_start_of(job, count)
+      } else {
+        after.get(key) == before.get(key)
+      }
+    }
+}
+
+pub proof fn a_cut_leaves_no_gap(
+  before: SpecMap<Int, Job>,
+  after: SpecMap<Int, Job>,
+  collected: Size,
+  requested: Size,
+  job: Job,
+  count: Size,
+) {
+  require is_in_line(before, collected, requested) and is_cut(before, after, job, count)
+
+  claim count <= requested and is_in_line(after, collected, requested - count)
+}

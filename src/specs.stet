@@ -11,7 +11,7 @@ pub spec fn is_valid(state: State) -> Bool {
   state.has_jobs_in_line()
     and state.collected <= (state.printer.jam?.kept else path.stacked)
     and max(path.fed, path.discarded) <= state.requested
-    and (every _, side in state.printer.sent { is_wanted(state, side) })
+    and (every _, side in state.printer.sent { is_wanted(state, side) and side.sheet <= path.fed })
     and every sheet in path.printed + 1..path.fed + 1 { is_two_sided(state, sheet) }
 }
 
@@ -73,6 +73,17 @@ pub proof fn the_tray_is_right(state: State, pile: [Paper], sheet: Int) {
   claim paper.sheet() == sheet
   claim state.owner(sheet) is some(job) and paper.is_right_for(job)
   claim (paper.back is not none) == is_two_sided(state, sheet)
+}
+
+// Each side of each sheet that was begun and isn't collected has the same line as before: the same
+// job, copy, pages and staple.
+pub spec fn keeps_what_is_begun(before: State, after: State) -> Bool {
+  every sheet in after.collected + 1..before.printer.path.last_begun() + 1 {
+    before.owner(sheet) is some(was)
+      and after.owner(sheet) is some(job)
+      and job.ticket == was.ticket
+      and job.first_sheet == was.first_sheet
+  }
 }
 
 // ## The order of the sides
@@ -143,4 +154,24 @@ pub proof fn the_queue_moves_on(before: State, after: State, last: Size) {
   claim if was_fed <= fed <= last {
     kinds(after, fed, last) == kinds(before, was_fed, last)[fed - was_fed..]
   }
+}
+
+// The paper and the restart sequence only depend on the sheets that were begun.
+pub proof fn only_begun_sheets_matter(before: State, after: State) {
+  require is_valid(before) and after.has_jobs_in_line() and keeps_what_is_begun(before, after)
+  require identical(after.printer, before.printer) and after.collected == before.collected
+  require after.printer.path.last_begun() <= after.requested
+
+  claim is_valid(after)
+  claim keeps_the_pile(before, after)
+  claim keeps_the_sequence(before, after)
+
+  spec path = before.printer.path
+  spec kept = before.printer.jam?.kept else path.fed
+  prove every sheet in after.collected + 1..path.last_begun() + 1 {
+    is_two_sided(after, sheet) == is_two_sided(before, sheet)
+  }
+
+  prove kinds(after, kept, path.last_begun()) == kinds(before, kept, path.last_begun())
+  prove kinds(after, path.fed, path.discarded) == kinds(before, path.fed, path.discarded)
 }

@@ -105,6 +105,9 @@ fn ends_sooner(was: Job, now: Job?, count: Int, begun: Size) -> Bool {
 // ## Jobs
 
 pub fn State.job_named(self, name: Name) -> Job? {
+  claim if result is some(job) { job.ticket.name == name }
+  claim if result is some(job) and @has_jobs_in_line() { @jobs.row(job.last_sheet()) == job }
+
   (_, job) = try @jobs.find(it => it.name, name)
   job
 }
@@ -218,6 +221,61 @@ pub fn State.collect(edit self, sheet: SheetNumber) {
 
 // Takes sheets that aren't begun from the end of a job, and returns what's left of it.
 pub fn State.cancel(edit self, name: Name, stop: Stop) -> Job? {
+  spec was_in_line = (old self).has_jobs_in_line()
+  spec named = (old self).job_named(name)
+  claim if named is none { fails :missing } else { succeeds }
+  claim identical(@printer, old @printer) and @collected == old @collected
+  claim if fails or @requested >= old @requested { identical(self, old self) }
+  claim if was_in_line { @has_jobs_in_line() }
+
+  // The job ends where its owner wants, and `requested` falls to match.
+  claim if succeeds and named is some(job) {
+    lost = old @requested - @requested
+    end = job.last_sheet() - lost
+    job.should_end_at(end, @printer.path.last_begun(), stop)
+      and (lost == 0 or end >= @printer.path.last_begun())
+      and match result {
+        some(rest) => rest.is_start_of(job, lost)
+        none => end < job.first_sheet
+      }
+  }
+
+  claim if was_in_line and named is some(job) and @requested < old @requested {
+    queue.is_cut((old @jobs).contents(), @jobs.contents(), job, old @requested - @requested)
+  }
+
+  claim if was_in_line and @printer.path.last_begun() <= old @requested {
+    @printer.path.last_begun() <= @requested and specs.keeps_what_is_begun(old self, self)
+  }
+
+  claim if was_in_line and @requested < old @requested {
+    every key: Int {
+      if @jobs.row(key) != (old @jobs).row(key) { fits_a_cancel(old self, self, key) }
+    }
+  }
+
+  // **Other jobs.** Earlier jobs stay as they are, and later ones move up with all their sheets.
+  claim if was_in_line and succeeds and named is some(job) {
+    lost = old @requested - @requested
+    every sheet: Int {
+      if sheet < job.first_sheet {
+        @owner(sheet) == (old self).owner(sheet)
+      } else if sheet <= job.last_sheet() - lost {
+        @owner(sheet) == result
+      } else {
+        queue.has_moved((old self).owner(sheet + lost), @owner(sheet), lost)
+      }
+    }
+  }
+
+  // **Whole copies.** Without `now`, a job that loses any sheets is left with no part of a copy.
+  claim if succeeds
+      and stop is :after_copy
+      and @requested < old @requested
+      and result is some(rest) {
+    (rest.last_sheet() + 1 - rest.first_sheet) % rest.ticket.sheets_per_set() == 0
+  }
+
   job = @job_named(name) else fail Refusal.missing
   count = job.sheets_to_cancel(@printer.path.last_begun(), stop)
   if count == 0 { return job }
@@ -232,7 +290,39 @@ pub fn State.cancel(edit self, name: Name, stop: Stop) -> Job? {
 // Closes the gap of `count` sheets that ends at sheet `gap_end`. The earliest job goes first, so
 // each one's new key is free.
 fn State.move_up(edit self, gap_end: Int, count: Size) {
-  for key in @jobs.keys_in(:between(gap_end + 1, @requested + 1)) {
+  spec was = (old @jobs).contents()
+  spec has_gap = count > 0 and every key: Int {
+    if gap_end - count < key <= gap_end or key > old @requested { was.get(key) is none }
+  }
+
+  claim @requested == old @requested - count
+  claim if has_gap {
+    every key: Int {
+      if key > gap_end - count {
+        queue.has_moved(was.get(key + count), @jobs.contents().get(key), count)
+      } else {
+        @jobs.contents().get(key) == was.get(key)
+      }
+    }
+  }
+
+  keys = @jobs.keys_in(:between(gap_end + 1, @requested + 1))
+  for done, key in keys {
+    // The jobs up to this sheet have moved, and the gap is behind them.
+    spec reached = if done == 0 { gap_end } else { keys[done - 1] }
+
+    invariant if has_gap {
+      every other: Int {
+        if other <= gap_end - count or other > reached {
+          @jobs.contents().get(other) == was.get(other)
+        } else if other <= reached - count {
+          queue.has_moved(was.get(other + count), @jobs.contents().get(other), count)
+        } else {
+          @jobs.contents().get(other) is none
+        }
+      }
+    }
+
     job = @jobs.get(key) else panic("a job stays where it is until its turn")
     @jobs.remove(key)
     @jobs.insert(key - count, job.moved_up(count))
