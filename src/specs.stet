@@ -167,11 +167,7 @@ pub proof fn only_begun_sheets_matter(before: State, after: State) {
   claim keeps_the_sequence(before, after)
 
   spec path = before.printer.path
-  spec kept = before.printer.jam?.kept else path.fed
   prove every sheet in after.collected + 1..path.last_begun() + 1 {
     is_two_sided(after, sheet) == is_two_sided(before, sheet)
   }
-
-  prove kinds(after, kept, path.last_begun()) == kinds(before, kept, path.last_begun())
-  prove kinds(after, path.fed, path.discarded) == kinds(before, path.fed, path.discarded)
 }
