@@ -66,7 +66,7 @@ A request is one line of up to 256 bytes. A reply is one line too, except that a
 
 A sheet is *begun* once `NEXT` has given any side of it, even if a jam has since discarded it. A job's state is `queued` if none of its sheets is begun, `done` if all are acknowledged and the current jam discards none of them, and otherwise `printing`. `canceled` means that a cancel took sheets from it.
 
-A cancel removes a job that has no begun sheet, which frees its name and its place. Any other job ends with the last copy that has a begun sheet, or with `now`, at its last begun sheet, which still gets its back. The sheets that stay are laid out as submitted, so a stapled set that's cut short gets no staple. Later jobs move up. You can cancel during a jam, whose instructions don't change.
+A cancel removes a job that has no begun sheet, which frees its name and its place. Any other job ends with the last copy that has a begun sheet, or with `now`, at its last begun sheet, which still gets its back. The sheets that stay are laid out as submitted, so a stapled set that's cut short gets no staple. Later jobs move up, which takes about a tenth of a second for 10,000 of them. You can cancel during a jam, whose instructions don't change.
 
 In a `SIDE` line, `leaf` is the sheet's place in its copy. Then comes `only`, `front` or `back`, with that face's pages from left to right. `staple` marks the last side of a stapled set.
 
@@ -92,8 +92,8 @@ These hold of the commands, from a new spool through any series of requests.
 **The tray**
 - Once the listed discards are removed, what's left is every sheet up to the restart, once each, whole and in order.
 - Until it's collected, each acknowledged sheet has all the sides that its job asks for, with the right pages on them. A two-sided sheet is never sent as `only`.
-- Each page is printed once in a copy, where a reader would look for it, and blanks come only at the end. Every sheet of a copy has a page on it.
-- The staple is on the last side of each copy of a stapled job, and nowhere else.
+- Each page is printed once in a whole copy, where a reader would look for it, and blanks come only at the end. Every sheet of a copy has a page on it.
+- The staple is on the last side of each whole copy of a stapled job, and nowhere else.
 
 **Printing**
 - Sides come in the interleaved order, for the jobs that have arrived so far. In a run of two-sided sheets, fronts fill the loop, backs and fronts alternate, and the last backs empty it before a one-sided sheet is fed.
@@ -110,22 +110,30 @@ These hold of the commands, from a new spool through any series of requests.
 - After `CLEARED`, `NEXT` gives the listed sides at the listed steps, whatever else is requested, unless there's another jam.
 - No new sheet is begun, and the shape can't change, until every jam's discards have been redone.
 
+**Cancels**
+- A job with no begun sheet is removed. Any other ends with the last copy that has a begun sheet, or with `now`, at its last begun sheet, and is never lengthened.
+- No begun sheet is dropped, or has its number, pages or staple changed.
+- Earlier jobs stay as they are. Later jobs move up with all their sheets and leave no gap, and `requested` falls to match.
+- Without `now`, a job that loses sheets is left with only whole copies.
+- A cancel doesn't change a jam's report, its last kept sheet, its restart sequence, or the steps that can be repeated.
+- A cancel is only refused if no job is found by that name. Finding it is only tested.
+
 **Requests**
-- Only `ACK` acknowledges a sheet, only `COLLECT` collects one, only `SUBMIT` requests one, and only `HELLO` changes the shape or takes over from a connection. A jam keeps the report that began it, until `CLEARED`.
+- Only `ACK` acknowledges a sheet, only `COLLECT` collects one, only `SUBMIT` requests one, only `CANCEL` withdraws one, and only `HELLO` changes the shape or takes over from a connection. A jam keeps the report that began it, until `CLEARED`.
 - The printer can always call in with the shape that it had, even during a jam.
 
-**Saved jobs.** Jobs follow each other and never change, only requested sheets are fed, an acknowledged sheet is only redone after a jam, and a collected one never is. These four are also checked on every change, and nothing is saved if one is broken.
+**Saved jobs.** Jobs follow each other and are only changed by a cancel that spares every begun sheet, only requested sheets are fed, an acknowledged sheet is only redone after a jam, and a collected one never is. These four are also checked on every change, and nothing is saved if one is broken.
 
 ### Where the proofs stop
 - They suppose a printer that prints each side it takes once, puts each back on the oldest sheet in its loop, and keeps its sheets in order.
 - They trust the store's tables, and that it gives back what was saved. That a saved spool's jobs fit its counters isn't checked when it's loaded.
 - They begin with a parsed request, and end at the values that a reply is written from, apart from the words `IDLE`, `WAIT` and `MORE`. Of a connection, they only show that no reply is held back while a later request is carried out.
-- They cover requests that don't panic. Parsing a line, `ACK` and `CLEARED` are proved not to, and the two `panic` calls about a sheet with no job are proved to be out of reach. Other panics, such as a counter that passes 2^56, aren't ruled out.
+- They cover requests that don't panic. Parsing a line, `ACK` and `CLEARED` are proved not to, and the two `panic` calls about a sheet with no job are proved to be out of reach. Other panics, such as a counter that passes 2^56 or a job that's missing while a cancel moves it up, aren't ruled out.
 
-The rest is only tested. That includes the text of requests and replies, putting a recovery's lines together, `STATUS` and `SHEET`, recognizing a repeated `SUBMIT` by its name, that every job gets finished in the end, reading an older build's data, and surviving crashes and second connections. Many of those are tried against a model printer that jams at random, in src/commands.tests.
+The rest is only tested. That includes the text of requests and replies, putting a recovery's lines together, `STATUS`, `SHEET`, `JOB` and `JOBS` with the state that they give a job, finding a job by its name for a `CANCEL` or a repeated `SUBMIT`, that every job gets finished in the end, reading an older build's data, and surviving crashes and second connections. Many of those are tried against a model printer that jams at random while jobs are canceled, in src/commands.tests.
 
 ## The code
 - **layout.stet**, **job.stet** and **imprint.stet** put pages and staples on sheets, and **path.stet** orders their sides.
 - **recovery.stet** picks the discards, and **printer.stet** handles steps and jams.
 - **state.stet** is what's saved. **talk.stet** serves a connection, by way of **protocol.stet**, **commands.stet** and **replies.stet**. To read the claims, start with those in commands.stet.
-- Four files are only for claims. **paper.stet** describes the real paper, **order.stet** the interleaved order, **queue.stet** which job has each sheet, and **specs.stet** the whole spool.
+- Four files are only for claims. **paper.stet** describes the real paper, **order.stet** the interleaved order, **queue.stet** which job has each sheet and how a cancel moves them, and **specs.stet** the whole spool.

@@ -75,8 +75,8 @@ pub proof fn the_tray_is_right(state: State, pile: [Paper], sheet: Int) {
   claim (paper.back is not none) == is_two_sided(state, sheet)
 }
 
-// Each side of each sheet that was begun and isn't collected has the same line as before: the same
-// job, copy, pages and staple.
+// Each sheet that was begun and isn't collected has the same ticket and first sheet as before.
+// Those are all that its copy, pages and staple depend on.
 pub spec fn keeps_what_is_begun(before: State, after: State) -> Bool {
   every sheet in after.collected + 1..before.printer.path.last_begun() + 1 {
     before.owner(sheet) is some(was)
