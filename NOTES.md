@@ -1,10 +1,11 @@
 # Notes
 
 ## Open questions about the spec
-- **Should a `CANCEL` be able to say which job by that name it means?** Here it can't. If a cancel
-  removes a job and its reply is lost, and someone submits that name before the cancel is repeated,
-  the repeat cancels the new job. The server can't tell it from a cancel that's meant. The
-  alternative is an id in `SUBMIT`'s reply, which `CANCEL` could give.
+- **Where should a rushed job go while a jam's discards are being redone?** The ticket puts it after
+  the job with sheet `fed`. But `CLEARED` takes `fed` back to the last kept sheet, so later jobs can
+  have discards still to redo. Passing those would renumber them and resend other sheets in their
+  place, against rule 4. So here it follows the job with the last begun sheet, which at any other
+  time is the ticket's place. The alternative is `ERR busy` until the printer is back on that job.
 
 ## Rules that must always hold
 1. Once I've removed the listed discards, the tray holds every sheet that was asked for and not
@@ -20,10 +21,14 @@
 8. A cancel never drops a begun sheet or changes its number, pages or staple, and never costs
    another job a sheet.
 9. Without `now`, a cancel never leaves me part of a copy.
+10. After a rush, every job has the same pages, copies and staples as before, on sheets that stay
+    together.
+11. After a rush, the other jobs keep their order among themselves.
+12. A rush never changes a begun sheet's number, or a jam's instructions.
 
 ## Other rules
 **Jobs**
-- Jobs print in the order that they arrive, and outlive the server.
+- Jobs print in the order that they arrive unless one is rushed, and outlive the server.
 - Copies are collated, and each starts on a new sheet.
 - A booklet is one folded signature, padded at its end to a multiple of four pages.
 - The same ticket under the same name is the same job, even if a cancel has shortened it.
@@ -37,6 +42,13 @@
 - A stapled set that's cut short gets no staple. For jams it's a set that ends where it was cut.
 - A cancel doesn't change a jam's instructions, and every jam's discards are still redone.
 - A cancel is saved before it's answered, and takes well under a second with 10,000 jobs queued.
+
+**Rushes**
+- A rushed job follows the last job that has a begun sheet, with all of that job's copies. If the
+  spool holds no such job, it goes to the front. The jobs that it passes move back.
+- Only a `queued` job can be rushed. One whose begun sheets were all discarded is still `printing`.
+- A rush leaves no mark on the job, so a later rush of another job goes ahead of it.
+- A rush is saved before it's answered, and takes well under a second with 10,000 jobs queued.
 
 **Printing**
 - A two-sided sheet with a blank back still goes round the duplex loop, and that back is sent.
@@ -62,6 +74,8 @@
 
 **Limits**
 - A recovery lists 1,000 sides of its restart sequence, and the rest only come by `NEXT`.
-- The network is trusted. Anyone can act as the printer, queue billions of sheets, cancel any job, or
-  hold every connection so that the printer can't call in.
+- Jobs have no ids. A name in `CANCEL` or `RUSH` means whichever job has it when the request arrives,
+  so a repeat after a lost reply can act on a new job that has taken the name.
+- The network is trusted. Anyone can act as the printer, queue billions of sheets, cancel or rush any
+  job, or hold every connection so that the printer can't call in.
 - A connection is closed after ten silent minutes, `ERR down`, or a line that isn't a command.
