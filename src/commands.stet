@@ -21,12 +21,13 @@ pub fn run(edit state: State, command: Command) -> Text {
 
   claim if is_valid(old state) { keeps_what_is_begun(old state, state) }
 
-  // The claims of these three say when a request is refused.
+  // The claims of these four say when a request is refused.
   claim if fails {
     match command {
       :submit(_) => State.submit failed
       :collect(_) => State.collect failed
       :cancel(_, _) => State.cancel failed
+      :rush(_) => State.rush failed
     }
   }
 
@@ -53,6 +54,7 @@ pub fn run(edit state: State, command: Command) -> Text {
     told(state) == match command {
       :submit(_) | :cancel(_, _) => Told { ..told(old state), requested: state.requested }
       :collect(sheet) => Told { ..told(old state), collected: max(old state.collected, sheet) }
+      :rush(_) => told(old state)
     }
   }
 
@@ -74,6 +76,7 @@ pub fn run(edit state: State, command: Command) -> Text {
 
       replies.canceled(left)
     }
+    :rush(name) => replies.queued(state.rush(name))
   }
 }
 

@@ -45,6 +45,8 @@ pub fn Job.last_sheet(self) -> Int {
   @first_sheet + @ticket.sheets_per_set() * @ticket.copies - 1 - @canceled
 }
 
+pub fn Job.sheet_count(self) -> Size { @last_sheet() - @first_sheet + 1 }
+
 pub fn Job.has_sheet(self, sheet: Int) -> Bool { @first_sheet <= sheet <= @last_sheet() }
 
 // Where a sheet comes in its job. Both count from 1.
@@ -90,7 +92,7 @@ pub fn Job.sheets_to_cancel(self, begun: Size, stop: Stop) -> Size {
     (end + 1 - @first_sheet) % @ticket.sheets_per_set() == 0
   }
 
-  if begun < @first_sheet { return @last_sheet() - @first_sheet + 1 }
+  if begun < @first_sheet { return @sheet_count() }
   if begun >= @last_sheet() { return 0 }
 
   last = match stop {
@@ -131,3 +133,7 @@ pub spec fn Job.is_moved_from(self, was: Job, count: Int) -> Bool {
     and @last_sheet() == was.last_sheet() - count
     and @canceled == was.canceled
 }
+
+// ## Rushing
+
+pub fn Job.moved_to(self, first_sheet: SheetNumber) -> Job { Job { ..self, first_sheet } }

@@ -9,7 +9,7 @@ import ./refusal { Refusal }
 pub type Request = query(Query) | command(Command) | hello(Shape) | printer(PrinterCommand)
 
 pub type Query = status | sheet(SheetNumber) | recovery | job(Name) | jobs(from: SheetNumber)
-pub type Command = submit(Ticket) | collect(SheetNumber) | cancel(Name, Stop)
+pub type Command = submit(Ticket) | collect(SheetNumber) | cancel(Name, Stop) | rush(Name)
 pub type PrinterCommand = next(Step) | acknowledge(SheetNumber) | jam(Report) | cleared
 
 pub fn parse(line: [u8]) -> Request {
@@ -22,7 +22,7 @@ pub fn parse(line: [u8]) -> Request {
 
 fn is_command(word: Str) -> Bool {
   word is "STATUS" | "SHEET" | "RECOVERY" | "SUBMIT" | "COLLECT" | "HELLO" | "NEXT" | "ACK" | "JAM"
-    | "CLEARED" | "JOB" | "JOBS" | "CANCEL"
+    | "CLEARED" | "JOB" | "JOBS" | "CANCEL" | "RUSH"
 }
 
 fn parse_words(words: [Str]) -> Request? {
@@ -37,6 +37,7 @@ fn parse_words(words: [Str]) -> Request? {
     ["COLLECT", sheet] => :command(:collect(try parse_sheet(sheet)))
     ["CANCEL", name] => :command(:cancel(try Name.of(name), :after_copy))
     ["CANCEL", name, "now"] => :command(:cancel(try Name.of(name), :now))
+    ["RUSH", name] => :command(:rush(try Name.of(name)))
     ["HELLO", capacity, duplex] => :hello(try parse_shape(capacity, duplex))
     ["NEXT", step] => :printer(:next(try Step.of(try step.parse_digits(10))))
     ["ACK", sheet] => :printer(:acknowledge(try parse_sheet(sheet)))

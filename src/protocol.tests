@@ -51,6 +51,10 @@ test "a cancel that's malformed is refused" {
   expect parse("CANCEL {each("", "a later", "a now now", "a=b", "a".repeat(65))}") fails :bad
 }
 
+test "a rush that's malformed is refused" {
+  expect parse("RUSH {each("", "a now", "a/b", "a".repeat(65))}") fails :bad
+}
+
 expect parse("CANCEL now") == :command(:cancel("now", :after_copy))
 expect parse("") fails :unknown
 expect parse("submit a 1 1 booklet") fails :unknown

@@ -5,7 +5,7 @@ pub type Refusal =
   | missing  // The spool has no such sheet or job, or it has been collected.
   | exists  // A different job has that name.
   | full  // The spool has no room for another job.
-  | busy  // The printer can't change its shape until it has finished the sheets that it began.
+  | busy  // A begun job can't be rushed, and a printer with sheets to finish can't change shape.
   | unfinished  // Some of that sheet's sides haven't been sent.
   | hello  // That command is the printer's, and this connection hasn't said HELLO.
   | replaced  // The printer has called in again, on another connection.

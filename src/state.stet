@@ -21,7 +21,7 @@ JobIndexes is store.Indexes<Int, Job> {
 pub type State {
   // A job's key is its last sheet, so the first row from a sheet's number on is that sheet's job.
   jobs: store.Table<Int, Job, store.InMemory, JobIndexes> = store.Table(max_rows: max_jobs),
-  pub readonly requested: Size = 0,  // the number of the last sheet of the newest job
+  pub readonly requested: Size = 0,  // the number of the last sheet of the last job
   pub readonly collected: Size = 0,  // the last sheet that was taken away, with its job
   pub printer: Printer = Printer.new(),
 }
@@ -43,6 +43,8 @@ pub State is saved_state.Stored {
       before.jobs,
       (key, old_job, new_job) => match (old_job, new_job) {
         _ if after.requested < before.requested => fits_a_cancel(before, after, key)
+        _ if after.requested == before.requested and after.collected == before.collected =>
+          fits_a_rush(before, after, key)
         (none, some(job)) => job.first_sheet == before.requested + 1
           and job.last_sheet() == key
           and key == after.requested
@@ -51,7 +53,7 @@ pub State is saved_state.Stored {
       },
     )
     tx.guard_rule(
-      "a job follows the last one, and until it's collected, only a cancel changes it",
+      "a job follows the last one, and until it's collected, only a cancel or a rush changes it",
       jobs_follow_on,
     )
 
@@ -90,8 +92,9 @@ fn fits_a_cancel(before: State, after: State, key: Int) -> Bool {
   }
 
   job = after.jobs.get(key) else return true
-  follows_on = job.first_sheet - 1 == after.collected or after.jobs.has(job.first_sheet - 1)
-  follows_on and before.jobs.get(key + count) is some(was) and ends_sooner(was, job, count, begun)
+  after.has_no_gap_before(job)
+    and before.jobs.get(key + count) is some(was)
+    and ends_sooner(was, job, count, begun)
 }
 
 // The job has lost its last `count` sheets, or else it has moved up by that many.
@@ -100,6 +103,28 @@ fn ends_sooner(was: Job, now: Job?, count: Int, begun: Size) -> Bool {
     and job.ticket == was.ticket
     and job.last_sheet() == was.last_sheet() - count
     and (job.first_sheet == was.first_sheet or begun < job.first_sheet == was.first_sheet - count)
+}
+
+// Whether a rush could have changed this row. The job that left it is still in the spool, and the
+// one that came to it already was.
+fn fits_a_rush(before: State, after: State, key: Int) -> Bool {
+  begun = before.printer.path.last_begun()
+  if before.jobs.get(key) is some(was) and not after.has_at_any_place(was, begun) { return false }
+
+  job = after.jobs.get(key) else return true
+  key == job.last_sheet() and after.has_no_gap_before(job) and before.has_at_any_place(job, begun)
+}
+
+// The spool has the same job, though maybe on other sheets. Neither place has a begun sheet.
+fn State.has_at_any_place(self, job: Job, begun: Size) -> Bool {
+  @job_named(job.ticket.name) is some(own)
+    and own.ticket == job.ticket
+    and own.canceled == job.canceled
+    and begun < min(own.first_sheet, job.first_sheet)
+}
+
+fn State.has_no_gap_before(self, job: Job) -> Bool {
+  job.first_sheet - 1 == @collected or @jobs.has(job.first_sheet - 1)
 }
 
 // ## Jobs
@@ -329,6 +354,38 @@ fn State.move_up(edit self, gap_end: Int, count: Size) {
   }
 
   @requested -= count
+}
+
+// Moves a queued job ahead of all the other queued jobs, and returns it in its new place.
+pub fn State.rush(edit self, name: Name) -> Job {
+  job = @job_named(name) else fail Refusal.missing
+  if @printer.progress_of(job) is not :queued { fail Refusal.busy }
+  place = @first_queued_sheet()
+  if job.first_sheet == place { return job }
+
+  rushed = job.moved_to(place)
+  @jobs.remove(job.last_sheet())
+  @move_back(place, job.first_sheet, job.sheet_count())
+  @jobs.insert(rushed.last_sheet(), rushed)
+  rushed
+}
+
+// The sheet after the last job that has begun. That's the job with sheet `fed`, unless a jam has
+// left later jobs with discards to redo, which have to keep their numbers.
+fn State.first_queued_sheet(self) -> SheetNumber {
+  begun = @printer.path.last_begun()
+  (@job_of(begun)?.last_sheet() else @collected) + 1
+}
+
+// Moves the jobs from sheet `first` on into the gap of `count` sheets that starts at `gap_start`.
+// The latest job goes first, so each one's new key is free.
+fn State.move_back(edit self, first: Int, gap_start: Int, count: Size) {
+  keys = @jobs.keys_in(:between(first, gap_start))
+  for key in reverse keys {
+    job = @jobs.get(key) else panic("a job stays where it is until its turn")
+    @jobs.remove(key)
+    @jobs.insert(key + count, job.moved_to(job.first_sheet + count))
+  }
 }
 
 // ## Jams

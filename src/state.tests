@@ -99,6 +99,29 @@ test "a cancel can't change another job, or cost it a sheet" {
   })
 }
 
+test "a rush can't pass a sheet that was begun, even one that a jam discarded" {
+  place = each<SheetNumber>(1, 4)
+  expect (place == 4) == is_allowed_from(partly_begun(), state => {
+    state.jobs.remove(6)
+    state.move_back(place, 6, 1)
+    state.jobs.insert(place, Job { ticket: one_sheet("c"), first_sheet: place })
+  })
+}
+
+test "a rush can't change a job that it passes, or cost it a sheet" {
+  slip = each("none", "changes", "drops", "shortens", "overlaps")
+  expect (slip == "none") == is_allowed_from(partly_begun(), state => {
+    _ = state.rush("c")
+    match slip {
+      "changes" => _ = state.jobs.update(6, job => { job.ticket.is_stapled = true })
+      "drops" => state.jobs.remove(6)
+      "shortens" => _ = state.jobs.update(6, job => { job.canceled = 1 })
+      "overlaps" => _ = state.jobs.update(6, job => { job.first_sheet = 4 })
+      else => {}
+    }
+  })
+}
+
 test "a sheet that nobody asked for can't be fed" {
   expect not is_allowed(state => {
     for step in 2..4 { _ = state.printer.take_side(step, :one_sided) }
