@@ -10,6 +10,7 @@ type Event =
   | submit(Order)
   | submit_again(job: Few)
   | cancel(Cancel)
+  | rush(job: Few)
   | print(sides: Few)
   | ask_again
   | land(sheets: Few)
@@ -25,6 +26,7 @@ data Jam {
   pushed_out: Few,         // This many sheets go into the tray as they are.
   damage_depth: Few?,      // This far down the tray, a sheet is damaged.
   cancel: Cancel? = none,  // Someone cancels a job before the jam is cleared.
+  rush: Few? = none,       // Someone rushes this job before the jam is cleared.
 }
 
 // `ink` is what's printed on the sheet, as in "job=a front=4,1 back=2,3 staple".
@@ -186,6 +188,49 @@ fn Room.drop_sheets(edit self, first: Int, last: Int) {
   }
 }
 
+fn Room.rush(edit self, choice: Size) {
+  if @jobs.is_empty() { return }
+  at = choice % @jobs.size
+  job = @jobs[at]
+  request = "RUSH {job.name}"
+  if job.last_sheet <= @collected {
+    expect @ask(request) fails :missing
+    return
+  }
+
+  if @begun.any(sheet => job.first_sheet <= sheet <= job.last_sheet) {
+    expect @ask(request) fails :busy
+    return
+  }
+
+  // It passes one job at a time, until it comes to the printer's, or to one with discards to redo.
+  var place = at
+  fed = @tray.size + @inside.size
+  while @jobs.get(place - 1) is some(ahead) {
+    if ([fed] + @owed.keys()).any(sheet => ahead.first_sheet <= sheet <= ahead.last_sheet) { break }
+    @swap_with_next(place - 1)
+    place -= 1
+  }
+
+  for _ in 0..2 { expect @ask(request) == "OK {@jobs[place].sheets()}" }
+}
+
+fn Room.swap_with_next(edit self, at: Int) {
+  was_wanted = copy @wanted
+  var next = @jobs[at].first_sheet
+  @jobs.swap(at, at + 1)
+  for edit job in @jobs[at..at + 2] {
+    shift = next - job.first_sheet
+    for sheet in was_wanted[job.first_sheet - 1..job.last_sheet] {
+      @wanted[next - 1] = Wanted { ..sheet, restart: sheet.restart + shift }
+      next += 1
+    }
+
+    job.first_sheet += shift
+    job.last_sheet += shift
+  }
+}
+
 fn Room.check_status(edit self) {
   counts = "collected={@collected} stacked={@acknowledged} fed={@tray.size + @inside.size}"
   expect @ask("STATUS")
@@ -332,6 +377,7 @@ fn Room.jam(edit self, jam: Jam) {
 
   instructions = @ask(report)
   if jam.cancel is some(cancel) { @cancel(cancel) }
+  if jam.rush is some(job) { @rush(job) }
   expect @ask(report) == instructions
   expect @ask("RECOVERY") == instructions
   lines = instructions.lines()
@@ -398,6 +444,7 @@ fn check_run(duplex: Int, capacity: Int, events: [Event]) {
       :submit(order) => room.submit(order)
       :submit_again(job) => room.submit_again(job)
       :cancel(cancel) => room.cancel(cancel)
+      :rush(job) => room.rush(job)
       :print(sides) => for _ in 0..sides { _ = room.take_side() }
       :ask_again => room.ask_again()
       :land(sheets) => for _ in 0..sheets { room.land() }
@@ -465,6 +512,23 @@ test "any job can be canceled at any side of a mixed queue, before, during or af
       [:cancel(cancel), :print(3), :land(3), :acknowledge, :jam(jam)],
       [:jam(Jam { ..jam, cancel })],
       [:jam(jam), :print(1), :cancel(cancel), :ask_again],
+    )
+  )
+  check_run(3, 5, events)
+}
+
+test "any job can be rushed at any side of a mixed queue, before, during or after a jam" {
+  var events = mixed_queue(is_stapled: true, each(0..35))
+  events.push(:submit(Order { pages: 0, copies: 0, kind: :one_sided, is_stapled: false }))
+  rush = each<Few>(0, 1, 2, 3, 4)
+  jam = Jam { takes_a_side: false, pushed_out: 1, damage_depth: 1 }
+  events.append(
+    each<List<Event>>(
+      [:collect, :rush(rush), :print(3), :land(3), :acknowledge, :jam(jam)],
+      [:jam(Jam { ..jam, rush })],
+      [:collect, :jam(jam), :rush(rush)],
+      [:jam(jam), :print(1), :rush(rush), :ask_again],
+      [:jam(jam), :jam(Jam { ..jam, rush })],
     )
   )
   check_run(3, 5, events)
