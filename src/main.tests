@@ -837,6 +837,45 @@ test "when a job is canceled just as it's begun, it's removed only if the printe
   })
 }
 
+test "whatever fails, a rush is saved whole before it's answered, or not at all" {
+  with_server(() => {
+    _ = send("ann", "SUBMIT a 3 1 one-sided\nSUBMIT b 1 1 one-sided")
+    queued = send("ann", "JOBS")
+    replies = simulate(() => tasks.map_index(2, i => send("client-{i}", "RUSH b")))
+    expect replies.all(reply => reply is "" | "ERR down" | "OK sheets=1-1")
+
+    power_loss()
+    start([])
+    listed = send("after", "JOBS")
+    rushed = "JOB b 1 1 one-sided sheets=1-1 queued\nJOB a 3 1 one-sided sheets=2-4 queued\nEND"
+    expect listed == rushed or (listed == queued and not replies.has("OK sheets=1-1"))
+  })
+}
+
+test "when two jobs are rushed at once, each goes to the front in its turn" {
+  with_server(() => {
+    _ = send("ann", "SUBMIT a 3 1 one-sided\nSUBMIT b 2 1 one-sided\nSUBMIT c 1 1 one-sided")
+    replies =
+      simulate(only: [], () => tasks.all(() => send("ann", "RUSH b"), () => send("bob", "RUSH c")))
+    expect replies == ("OK sheets=1-2", "OK sheets=1-1")
+
+    owners = List.filled_by(6, at => "{send("ann", "SHEET {at + 1}").words().list()[2]}")
+    expect owners.join("").replace("job=", "") is "bbcaaa" | "cbbaaa"
+  })
+}
+
+test "when a job is rushed just as another is begun, it's first only if the printer got it first" {
+  with_server(() => {
+    _ = send("printer", "SUBMIT a 2 1 one-sided\nSUBMIT b 1 1 one-sided\nHELLO 3 2")
+    (rush, side) = simulate(
+      only: [],
+      () => tasks.all(() => send("ann", "RUSH b"), () => send("printer", "NEXT 1")),
+    )
+    expect (rush == "OK sheets=1-1" and side == "SIDE 1 sheet=1 job=b copy=1/1 leaf=1/1 only=1")
+      or (rush == "OK sheets=3-3" and side == "SIDE 1 sheet=1 job=a copy=1/1 leaf=1/2 only=1")
+  })
+}
+
 test "when a job is collected just as its damage is reported, only one of the two is accepted" {
   with_server(() => {
     _ = send("printer", "SUBMIT note 1 1 one-sided\nHELLO 3 2\nNEXT 1\nACK 1")

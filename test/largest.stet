@@ -1,5 +1,6 @@
 // Runs the built server at its limits: a full spool, the largest job, the largest printer, damage
-// at the very bottom of the tray, a kill in the middle of the jam, and cancels that move every job.
+// at the very bottom of the tray, a kill in the middle of the jam, and cancels and rushes that move
+// every job.
 import exec
 import net
 import settings
@@ -87,11 +88,11 @@ fn recover(edit connection: listener.Connection) {
   check(edit connection, "SUBMIT late 1 1 one-sided", "OK sheets=2500010000-2500010000")
 }
 
-fn check_cancel(edit connection: listener.Connection, arguments: Str, expected: Str) {
+fn check_quick(edit connection: listener.Connection, request: Str, expected: Str) {
   started = Clock.monotonic()
-  check(edit connection, "CANCEL {arguments}", expected)
+  check(edit connection, request, expected)
   took = Clock.monotonic() - started
-  if took >= 1s { panic("CANCEL {arguments} took {took}") }
+  if took >= 1s { panic("{request} took {took}") }
 }
 
 // The spool begins with `huge`, which has 1,000 sheets begun, and `late`.
@@ -101,9 +102,9 @@ fn fill_and_cancel(edit connection: listener.Connection) {
   }
 
   check(edit connection, "SUBMIT last 1 1 one-sided", "ERR full")
-  check_cancel(edit connection, "huge", "OK sheets=10000-34999")
-  check_cancel(edit connection, "huge now", "OK sheets=10000-10999")
-  check_cancel(edit connection, "late", "OK removed")
+  check_quick(edit connection, "CANCEL huge", "OK sheets=10000-34999")
+  check_quick(edit connection, "CANCEL huge now", "OK sheets=10000-10999")
+  check_quick(edit connection, "CANCEL late", "OK removed")
   check(edit connection, "SUBMIT last 1 1 one-sided", "OK sheets=99980000011000-99980000011000")
 }
 
@@ -120,9 +121,26 @@ fn list_jobs(edit connection: listener.Connection) {
   check(edit connection, "JOB last", "JOB last 1 1 one-sided sheets=99980000011000-99980000011000 ")
 }
 
+// Each rush passes every job but `huge`.
+fn rush_from_the_back(edit connection: listener.Connection) {
+  check_quick(edit connection, "RUSH last", "OK sheets=11000-11000")
+  check_quick(edit connection, "RUSH {9_998.zero_pad(64)}", "OK sheets=11000-10000010999")
+}
+
+fn find_rushed_jobs(edit connection: listener.Connection) {
+  check(edit connection, "JOB last", "JOB last 1 1 one-sided sheets=10000011000-10000011000 ")
+  check(
+    edit connection,
+    "SHEET 99980000011000",
+    "SHEET sheet=99980000011000 job={9_997.zero_pad(64)} copy=100000/100000 leaf=100000/100000 ",
+  )
+}
+
 fn main() {
   with_server(is_killed: true, connection => fill_and_jam(edit connection))
   with_server(is_killed: false, connection => recover(edit connection))
   with_server(is_killed: true, connection => fill_and_cancel(edit connection))
   with_server(is_killed: false, connection => list_jobs(edit connection))
+  with_server(is_killed: true, connection => rush_from_the_back(edit connection))
+  with_server(is_killed: false, connection => find_rushed_jobs(edit connection))
 }
