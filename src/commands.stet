@@ -13,13 +13,22 @@ import ./specs {
   describes, is_valid, is_wanted, keeps_the_pile, keeps_the_sequence, keeps_what_is_begun, owed,
   Told, told, unsent,
 }
-import ./state { State }
+import ./state { is_allowed_edit, State }
 
 pub fn run(edit state: State, command: Command) -> Text {
   claim if is_valid(old state) { is_valid(state) and keeps_the_pile(old state, state) }
   claim if is_valid(old state) { keeps_the_sequence(old state, state) }
 
   claim if is_valid(old state) { keeps_what_is_begun(old state, state) }
+
+  // The saved spool's rules never refuse one of these commands.
+  claim if is_valid(old state) {
+    every key: Int {
+      was = (old state).job_ending_at(key)
+      now = state.job_ending_at(key)
+      if now != was { is_allowed_edit(old state, state, key, was, now) }
+    }
+  }
 
   // The claims of these four say when a request is refused.
   claim if fails {
@@ -50,6 +59,18 @@ pub fn run(edit state: State, command: Command) -> Text {
   claim before State.cancel(given, _, _) { identical(given, old state) }
   claim every State.cancel(after_it, _, _) returned _ { identical(after_it, state) }
 
+  // So does a rush.
+  claim if command is :rush(name) {
+    if succeeds {
+      any State.rush(_, named) returned job { named == name and result == replies.queued(job) }
+    }
+  } else {
+    State.rush never called
+  }
+
+  claim before State.rush(given, _) { identical(given, old state) }
+  claim every State.rush(after_it, _) returned _ { identical(after_it, state) }
+
   claim if succeeds {
     told(state) == match command {
       :submit(_) | :cancel(_, _) => Told { ..told(old state), requested: state.requested }
@@ -76,7 +97,18 @@ pub fn run(edit state: State, command: Command) -> Text {
 
       replies.canceled(left)
     }
-    :rush(name) => replies.queued(state.rush(name))
+    :rush(name) => {
+      rushed = state.rush(name)
+      prove if is_valid(old state) {
+        is_valid(state)
+          and keeps_the_pile(old state, state)
+          and keeps_the_sequence(old state, state)
+      } by {
+        specs.only_begun_sheets_matter(old state, state)
+      }
+
+      replies.queued(rushed)
+    }
   }
 }
 

@@ -136,4 +136,8 @@ pub spec fn Job.is_moved_from(self, was: Job, count: Int) -> Bool {
 
 // ## Rushing
 
-pub fn Job.moved_to(self, first_sheet: SheetNumber) -> Job { Job { ..self, first_sheet } }
+pub fn Job.moved_to(self, first_sheet: SheetNumber) -> Job {
+  claim result.is_moved_from(self, @first_sheet - first_sheet)
+
+  Job { ..self, first_sheet }
+}

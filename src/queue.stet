@@ -53,7 +53,8 @@ pub proof fn each_sheet_has_a_job(
 
 // ## Canceling
 
-// There's a job now just if there was one, and it has moved up by `count` sheets.
+// There's a job now just if there was one, and it has moved up by `count` sheets, or back if that's
+// negative.
 pub spec fn has_moved(was: Job?, now: Job?, count: Int) -> Bool {
   match (was, now) {
     (some(before), some(after)) => after.is_moved_from(before, count)
@@ -95,4 +96,107 @@ pub proof fn a_cut_leaves_no_gap(
   require is_in_line(before, collected, requested) and is_cut(before, after, job, count)
 
   claim count <= requested and is_in_line(after, collected, requested - count)
+}
+
+// ## Rushing
+
+// `place` is the first sheet after `begun` where a job could start.
+pub spec fn is_first_start(
+  jobs: SpecMap<Int, Job>,
+  collected: Int,
+  begun: Int,
+  place: Int,
+) -> Bool {
+  begun < place and (place - 1 == collected or jobs.get(place - 1) is not none) and every key: Int {
+    if jobs.get(key) is some(job) {
+      (job.first_sheet > begun) == (job.first_sheet >= place)
+        and (job.first_sheet >= place) == (key >= place)
+    }
+  }
+}
+
+// The jobs that ended from sheet `first` on, and before the gap, have moved back into it.
+pub spec fn is_moved_back(
+  before: SpecMap<Int, Job>,
+  after: SpecMap<Int, Job>,
+  first: Int,
+  gap_start: Int,
+  count: Int,
+) -> Bool {
+  every key: Int {
+    if key < first or key >= gap_start + count {
+      after.get(key) == before.get(key)
+    } else if key < first + count {
+      after.get(key) is none
+    } else {
+      has_moved(before.get(key - count), after.get(key), -count)
+    }
+  }
+}
+
+// `job` now starts at sheet `place`, the jobs that it passed have moved back, and that's all.
+pub spec fn is_rushed(
+  before: SpecMap<Int, Job>,
+  after: SpecMap<Int, Job>,
+  job: Job,
+  place: Int,
+) -> Bool {
+  count = job.last_sheet() - job.first_sheet + 1
+  end = place + count - 1
+  before.get(job.last_sheet()) == job and place <= job.first_sheet and every key: Int {
+    if key < place or key > job.last_sheet() {
+      after.get(key) == before.get(key)
+    } else if key < end {
+      after.get(key) is none
+    } else if key == end {
+      has_moved(job, after.get(key), job.first_sheet - place)
+    } else {
+      has_moved(before.get(key - count), after.get(key), -count)
+    }
+  }
+}
+
+pub proof fn a_rush_leaves_no_gap(
+  before: SpecMap<Int, Job>,
+  after: SpecMap<Int, Job>,
+  collected: Size,
+  requested: Size,
+  job: Job,
+  place: Int,
+) {
+  require is_in_line(before, collected, requested) and is_rushed(before, after, job, place)
+  require place - 1 == collected or before.get(place - 1) is not none
+
+  claim is_in_line(after, collected, requested)
+}
+
+// **Nobody else loses out.** Any two other jobs are still there with all their sheets, and the one
+// that was ahead still is.
+pub proof fn a_rush_keeps_the_others_in_order(
+  before: SpecMap<Int, Job>,
+  after: SpecMap<Int, Job>,
+  collected: Size,
+  requested: Size,
+  job: Job,
+  place: Int,
+  ahead: Job,
+  behind: Job,
+) {
+  require is_in_line(before, collected, requested) and is_rushed(before, after, job, place)
+  require before.get(ahead.last_sheet()) == ahead and before.get(behind.last_sheet()) == behind
+  require ahead != job and behind != job and ahead.last_sheet() < behind.first_sheet
+
+  claim any first: Int {
+    any second: Int {
+      first < second
+        and has_moved(ahead, after.get(first), ahead.last_sheet() - first)
+        and has_moved(behind, after.get(second), behind.last_sheet() - second)
+    }
+  }
+
+  spec count = job.last_sheet() - job.first_sheet + 1
+  spec ahead_by = if place <= ahead.last_sheet() < job.first_sheet { count } else { 0 }
+  spec behind_by = if place <= behind.last_sheet() < job.first_sheet { count } else { 0 }
+  prove has_moved(ahead, after.get(ahead.last_sheet() + ahead_by), -ahead_by)
+  prove has_moved(behind, after.get(behind.last_sheet() + behind_by), -behind_by)
 }

@@ -41,16 +41,7 @@ pub State is saved_state.Stored {
   fn rules(before: State, after: State, edit tx: saved_state.Tx) {
     jobs_follow_on = after.jobs.all_changes(
       before.jobs,
-      (key, old_job, new_job) => match (old_job, new_job) {
-        _ if after.requested < before.requested => fits_a_cancel(before, after, key)
-        _ if after.requested == before.requested and after.collected == before.collected =>
-          fits_a_rush(before, after, key)
-        (none, some(job)) => job.first_sheet == before.requested + 1
-          and job.last_sheet() == key
-          and key == after.requested
-        (some(_), none) => key <= after.collected
-        else => false
-      },
+      (key, old_job, new_job) => is_allowed_edit(before, after, key, old_job, new_job),
     )
     tx.guard_rule(
       "a job follows the last one, and until it's collected, only a cancel or a rush changes it",
@@ -75,6 +66,25 @@ pub State is saved_state.Stored {
         jobs_follow_on and feeds_requested and tray_stays and collected_stays
       }
     }
+  }
+}
+
+// Whether a submit, a collection, a cancel or a rush could have changed this row of the jobs.
+pub fn is_allowed_edit(
+  before: State,
+  after: State,
+  key: Int,
+  old_job: Job?,
+  new_job: Job?,
+) -> Bool {
+  match (old_job, new_job) {
+    _ if after.requested < before.requested => fits_a_cancel(before, after, key)
+    _ if after.requested == before.requested and after.collected == before.collected =>
+      fits_a_rush(before, after, key)
+    (none, some(job)) =>
+      job.first_sheet == before.requested + 1 and job.last_sheet() == key and key == after.requested
+    (some(_), none) => key <= after.collected
+    else => false
   }
 }
 
@@ -115,6 +125,33 @@ fn fits_a_rush(before: State, after: State, key: Int) -> Bool {
   key == job.last_sheet() and after.has_no_gap_before(job) and before.has_at_any_place(job, begun)
 }
 
+proof fn a_rush_fits(before: State, after: State, job: Job, place: Int, key: Int) {
+  require before.has_jobs_in_line() and after.has_jobs_in_line()
+  require queue.is_first_start(
+    before.jobs.contents(),
+    before.collected,
+    before.printer.path.last_begun(),
+    place,
+  )
+  require queue.is_rushed(before.jobs.contents(), after.jobs.contents(), job, place)
+
+  claim if after.jobs.row(key) != before.jobs.row(key) { fits_a_rush(before, after, key) }
+
+  spec count = job.last_sheet() - job.first_sheet + 1
+  if place <= key <= job.last_sheet() {
+    prove queue.has_moved(job, after.jobs.row(place + count - 1), job.first_sheet - place)
+    prove if key < job.first_sheet {
+      queue.has_moved(before.jobs.row(key), after.jobs.row(key + count), -count)
+    }
+
+    prove if key >= place + count {
+      queue.has_moved(before.jobs.row(key - count), after.jobs.row(key), -count)
+    }
+
+    prove if job.first_sheet <= key < job.last_sheet() { before.jobs.row(key) is none }
+  }
+}
+
 // The spool has the same job, though maybe on other sheets. Neither place has a begun sheet.
 fn State.has_at_any_place(self, job: Job, begun: Size) -> Bool {
   @job_named(job.ticket.name) is some(own)
@@ -133,6 +170,11 @@ pub fn State.job_named(self, name: Name) -> Job? {
   claim if result is some(job) { job.ticket.name == name }
   claim if result is some(job) and @has_jobs_in_line() { @jobs.row(job.last_sheet()) == job }
 
+  // If the spool holds a job by that name, it's the one that's found.
+  claim every key: Int {
+    if @jobs.row(key) is some(job) and job.ticket.name == name { result == job }
+  }
+
   (_, job) = try @jobs.find(it => it.name, name)
   job
 }
@@ -145,6 +187,8 @@ pub fn State.jobs_from(self, sheet: SheetNumber, limit: Size) -> List<Job> {
 pub spec fn State.has_jobs_in_line(self) -> Bool {
   queue.is_in_line(@jobs.contents(), @collected, @requested)
 }
+
+pub spec fn State.job_ending_at(self, sheet: Int) -> Job? { @jobs.row(sheet) }
 
 pub spec fn State.owner(self, sheet: Int) -> Job? { queue.owner(@jobs.contents(), sheet) }
 
@@ -358,6 +402,38 @@ fn State.move_up(edit self, gap_end: Int, count: Size) {
 
 // Moves a queued job ahead of all the other queued jobs, and returns it in its new place.
 pub fn State.rush(edit self, name: Name) -> Job {
+  spec was_valid = is_valid(old self)
+  spec named = (old self).job_named(name)
+  spec begun = (old self).printer.path.last_begun()
+  claim match named {
+    some(job) => if job.first_sheet <= begun { fails :busy } else { succeeds }
+    none => fails :missing
+  }
+
+  claim identical(@printer, old @printer)
+  claim @collected == old @collected and @requested == old @requested
+  claim if fails or named == result { identical(self, old self) }
+  claim if was_valid { @has_jobs_in_line() }
+  claim if was_valid { specs.keeps_what_is_begun(old self, self) }
+
+  // **The place.** It follows the last job that has begun, or else goes to the front. Unless
+  // discards are waiting to be begun again, that's the job with sheet `fed`.
+  claim if was_valid and succeeds {
+    result.first_sheet - 1 == ((old self).owner(begun)?.last_sheet() else @collected)
+  }
+
+  // **Every job.** The rushed job and those that it passes move whole, and the rest stay.
+  claim if was_valid and succeeds and named is some(job) {
+    result.is_moved_from(job, job.first_sheet - result.first_sheet)
+      and queue.is_rushed((old @jobs).contents(), @jobs.contents(), job, result.first_sheet)
+  }
+
+  claim if was_valid {
+    every key: Int {
+      if @jobs.row(key) != (old @jobs).row(key) { fits_a_rush(old self, self, key) }
+    }
+  }
+
   job = @job_named(name) else fail Refusal.missing
   if @printer.progress_of(job) is not :queued { fail Refusal.busy }
   place = @first_queued_sheet()
@@ -367,12 +443,41 @@ pub fn State.rush(edit self, name: Name) -> Job {
   @jobs.remove(job.last_sheet())
   @move_back(place, job.first_sheet, job.sheet_count())
   @jobs.insert(rushed.last_sheet(), rushed)
+  prove if was_valid {
+    queue.is_rushed((old @jobs).contents(), @jobs.contents(), job, place)
+  }
+
+  prove if was_valid { @has_jobs_in_line() } by {
+    queue.a_rush_leaves_no_gap(
+      (old @jobs).contents(),
+      @jobs.contents(),
+      @collected,
+      @requested,
+      job,
+      place,
+    )
+  }
+
+  prove every key: Int {
+    if was_valid and @jobs.row(key) != (old @jobs).row(key) { fits_a_rush(old self, self, key) }
+  } by {
+    if was_valid { a_rush_fits(old self, self, job, place, key) }
+  }
+
   rushed
 }
 
 // The sheet after the last job that has begun. That's the job with sheet `fed`, unless a jam has
 // left later jobs with discards to redo, which have to keep their numbers.
 fn State.first_queued_sheet(self) -> SheetNumber {
+  claim if @has_jobs_in_line() {
+    result - 1 == (@owner(@printer.path.last_begun())?.last_sheet() else @collected)
+  }
+
+  claim if is_valid(self) {
+    queue.is_first_start(@jobs.contents(), @collected, @printer.path.last_begun(), result)
+  }
+
   begun = @printer.path.last_begun()
   (@job_of(begun)?.last_sheet() else @collected) + 1
 }
@@ -380,9 +485,28 @@ fn State.first_queued_sheet(self) -> SheetNumber {
 // Moves the jobs from sheet `first` on into the gap of `count` sheets that starts at `gap_start`.
 // The latest job goes first, so each one's new key is free.
 fn State.move_back(edit self, first: Int, gap_start: Int, count: Size) {
+  spec was = (old @jobs).contents()
+  spec has_gap = count > 0
+    and first <= gap_start
+    and every key in gap_start..gap_start + count { was.get(key) is none }
+  claim if has_gap {
+    queue.is_moved_back(was, @jobs.contents(), first, gap_start, count)
+  }
+
   keys = @jobs.keys_in(:between(first, gap_start))
-  for key in reverse keys {
+  for left, key in reverse keys {
+    // The jobs from this sheet on have moved, and the gap is ahead of them.
+    spec reached = if left == keys.size { gap_start } else { keys[left] }
+
+    invariant if has_gap {
+      queue.is_moved_back(was, @jobs.contents(), reached, gap_start, count)
+    }
+
+    spec next = if left + 1 == keys.size { gap_start } else { keys[left + 1] }
+    prove key < next <= gap_start
+    prove every other in key + 1..next { was.get(other) is none }
     job = @jobs.get(key) else panic("a job stays where it is until its turn")
+    prove if has_gap { was.get(key) == job }
     @jobs.remove(key)
     @jobs.insert(key + count, job.moved_to(job.first_sheet + count))
   }
