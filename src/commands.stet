@@ -59,7 +59,7 @@ pub fn run(edit state: State, command: Command) -> Text {
   claim before State.cancel(given, _, _) { identical(given, old state) }
   claim every State.cancel(after_it, _, _) returned _ { identical(after_it, state) }
 
-  // So does a rush.
+  // The same goes for a rush.
   claim if command is :rush(name) {
     if succeeds {
       any State.rush(_, named) returned job { named == name and result == replies.queued(job) }

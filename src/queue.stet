@@ -193,10 +193,4 @@ pub proof fn a_rush_keeps_the_others_in_order(
         and has_moved(behind, after.get(second), behind.last_sheet() - second)
     }
   }
-
-  spec count = job.last_sheet() - job.first_sheet + 1
-  spec ahead_by = if place <= ahead.last_sheet() < job.first_sheet { count } else { 0 }
-  spec behind_by = if place <= behind.last_sheet() < job.first_sheet { count } else { 0 }
-  prove has_moved(ahead, after.get(ahead.last_sheet() + ahead_by), -ahead_by)
-  prove has_moved(behind, after.get(behind.last_sheet() + behind_by), -behind_by)
 }

@@ -353,6 +353,19 @@ pub fn State.cancel(edit self, name: Name, stop: Stop) -> Job? {
   @jobs.remove(job.last_sheet())
   if left is some(rest) { @jobs.insert(rest.last_sheet(), rest) }
   @move_up(job.last_sheet(), count)
+
+  // Without this step, the prover needs its longer search.
+  prove if was_in_line { @has_jobs_in_line() } by {
+    queue.a_cut_leaves_no_gap(
+      (old @jobs).contents(),
+      @jobs.contents(),
+      @collected,
+      old @requested,
+      job,
+      count,
+    )
+  }
+
   left
 }
 
