@@ -40,7 +40,7 @@ Connect with any line client, such as `nc 127.0.0.1 9100`, and type the lines th
 ## The printer
 There's one printer. It holds `capacity` sheets, of which `duplex` can be waiting for their backs. It takes fronts until that loop is full, and then alternates, so a loop of three gives F1 F2 F3 B1 F4 B2 and so on. No sheet overtakes another, and each job follows the last with no gap.
 
-Sheets are numbered from 1 across all jobs, in the order that they belong in the tray. A sheet keeps its number when it's redone, but until it's begun, canceling an earlier job moves it up.
+Sheets are numbered from 1 across all jobs, in the order that they belong in the tray. A sheet keeps its number when it's redone, but until it's begun, a cancel or a rush can move it.
 
 ## The protocol
 A request is one line of up to 256 bytes. A reply is one line too, except that a recovery and a list of jobs run to `END`.
@@ -49,6 +49,7 @@ A request is one line of up to 256 bytes. A reply is one line too, except that a
 |-|-|
 | `SUBMIT name pages copies layout [stapled]` | Queue a job. The layout is `one-sided`, `two-sided` or `booklet`. A name has up to 64 letters, digits, `-`, `_` and `.`. Pages and copies go up to 100,000 |
 | `CANCEL name [now]` | Remove a job, or stop it if it has begun. The reply is `OK removed`, or `OK` and the sheets that it has left |
+| `RUSH name` | Move a `queued` job up, to be printed next. The reply is `OK` and the sheets that it has now, or `ERR busy` if it's `printing` or `done` |
 | `JOB name` | See a job, as `JOB name pages copies layout [stapled] sheets=a-b state [canceled]` |
 | `JOBS [n]` | See that line for each job that isn't collected, in the order of the tray, leaving out those that end before sheet n. At most 1,000 are listed, and `MORE` says that there are others |
 | `SHEET n` | See what goes on a sheet |
@@ -68,6 +69,8 @@ A sheet is *begun* once `NEXT` has given any side of it, even if a jam has since
 
 A cancel removes a job that has no begun sheet, which frees its name and its place. Any other job ends with the last copy that has a begun sheet, or with `now`, at its last begun sheet, which still gets its back. The sheets that stay are laid out as submitted, so a stapled set that's cut short gets no staple. Later jobs move up, which takes about a tenth of a second for 10,000 of them. You can cancel during a jam, whose instructions don't change.
 
+A rush puts a job after the one that the printer is on, which has the sheet that `STATUS` gives as `fed`, and is finished first with all its copies. If the spool holds no such job, the rushed job goes to the front. But it never passes a begun sheet, so after `CLEARED` it also waits for any later jobs that have discards to redo. The jobs that it passes move back, which takes about a tenth of a second for 10,000 of them, and a later rush of another job goes ahead of it. You can rush during a jam too.
+
 In a `SIDE` line, `leaf` is the sheet's place in its copy. Then comes `only`, `front` or `back`, with that face's pages from left to right. `staple` marks the last side of a stapled set.
 
 A recovery gives the last sheet to `keep`. Each `DISCARD` names some sheets, whether they're in the `tray` or the paper `path`, and why they have to go:
@@ -82,7 +85,7 @@ A recovery gives the last sheet to `keep`. Each `DISCARD` names some sheets, whe
 
 `RESEND` names the sheets that will be redone, including any that an earlier jam cost and that haven't been begun again. The `SIDE` lines after it are the restart sequence, which is what `NEXT` will give after `CLEARED`. At most 1,000 are listed, and `MORE` says that the sequence goes on.
 
-A refused request gets `ERR` and a word, which src/refusal.stet explains, and changes nothing. `ERR down` means that the server is full or couldn't save, and the request may or may not have taken effect. After that or a lost reply, connect again, say `HELLO` if you're the printer, and repeat the request. That's safe, except that a name is forgotten once its job is collected or removed. A repeated `SUBMIT` then queues it anew, and a repeated `CANCEL` gets `ERR missing`, or cancels a new job that has taken the name.
+A refused request gets `ERR` and a word, which src/refusal.stet explains, and changes nothing. `ERR down` means that the server is full or couldn't save, and the request may or may not have taken effect. After that or a lost reply, connect again, say `HELLO` if you're the printer, and repeat the request. That's safe, except that a name is forgotten once its job is collected or removed. A repeated `SUBMIT` then queues it anew, and a repeated `CANCEL` or `RUSH` gets `ERR missing`, or acts on a new job that has taken the name. Jobs have no ids, so a name means whichever job has it when the request arrives. A repeated `RUSH` also goes ahead of any job that was rushed in between, or gets `ERR busy` if its job has since begun.
 
 Requests can be sent without waiting for their replies. Any step since the last jam can be repeated, until its sheet is acknowledged.
 
@@ -116,24 +119,32 @@ These hold of the commands, from a new spool through any series of requests.
 - Earlier jobs stay as they are. Later jobs move up with all their sheets and leave no gap, and `requested` falls to match.
 - Without `now`, a job that loses sheets is left with only whole copies.
 - A cancel doesn't change a jam's report, its last kept sheet, its restart sequence, or the steps that can be repeated.
-- A cancel is only refused if no job is found by that name. Finding it is only tested.
+- A cancel is only refused if the spool holds no job by that name.
+
+**Rushes**
+- A rushed job comes straight after the last job that has a begun sheet, or at the front if the spool holds none.
+- The jobs that it passes move back and leave no gap, the rest stay where they are, and `requested` doesn't change.
+- Every job has the same pages, copies and staples as before, on sheets that stay together, and the other jobs keep their order among themselves.
+- No begun sheet has its number, pages or staple changed.
+- A rush doesn't change a jam's report, its last kept sheet, its restart sequence, or the steps that can be repeated.
+- A rush is refused exactly when the spool holds no job by that name, or that job has a begun sheet.
 
 **Requests**
 - Only `ACK` acknowledges a sheet, only `COLLECT` collects one, only `SUBMIT` requests one, only `CANCEL` withdraws one, and only `HELLO` changes the shape or takes over from a connection. A jam keeps the report that began it, until `CLEARED`.
 - The printer can always call in with the shape that it had, even during a jam.
 
-**Saved jobs.** Jobs follow each other and are only changed by a cancel that spares every begun sheet, only requested sheets are fed, an acknowledged sheet is only redone after a jam, and a collected one never is. These four are also checked on every change, and nothing is saved if one is broken.
+**Saved jobs.** Jobs follow each other and are only changed by a cancel or a rush that spares every begun sheet, only requested sheets are fed, an acknowledged sheet is only redone after a jam, and a collected one never is. These four are also checked on every change, and nothing is saved if one is broken.
 
 ### Where the proofs stop
 - They suppose a printer that prints each side it takes once, puts each back on the oldest sheet in its loop, and keeps its sheets in order.
 - They trust the store's tables, and that it gives back what was saved. That a saved spool's jobs fit its counters isn't checked when it's loaded.
 - They begin with a parsed request, and end at the values that a reply is written from, apart from the words `IDLE`, `WAIT` and `MORE`. Of a connection, they only show that no reply is held back while a later request is carried out.
-- They cover requests that don't panic. Parsing a line, `ACK` and `CLEARED` are proved not to, and the two `panic` calls about a sheet with no job are proved to be out of reach. Other panics, such as a counter that passes 2^56 or a job that's missing while a cancel moves it up, aren't ruled out.
+- They cover requests that don't panic. Parsing a line, `ACK` and `CLEARED` are proved not to, and the two `panic` calls about a sheet with no job are proved to be out of reach. Other panics, such as a counter that passes 2^56 or a job that's missing while a cancel or a rush moves it, aren't ruled out.
 
-The rest is only tested. That includes the text of requests and replies, putting a recovery's lines together, `STATUS`, `SHEET`, `JOB` and `JOBS` with the state that they give a job, finding a job by its name for a `CANCEL` or a repeated `SUBMIT`, that every job gets finished in the end, reading an older build's data, and surviving crashes and second connections. Many of those are tried against a model printer that jams at random while jobs are canceled, in src/commands.tests.
+The rest is only tested. That includes the text of requests and replies, putting a recovery's lines together, `STATUS`, `SHEET`, `JOB` and `JOBS` with the state that they give a job, that every job gets finished in the end, reading an older build's data, and surviving crashes and second connections. Many of those are tried against a model printer that jams at random while jobs are canceled and rushed, in src/commands.tests.
 
 ## The code
 - **layout.stet**, **job.stet** and **imprint.stet** put pages and staples on sheets, and **path.stet** orders their sides.
 - **recovery.stet** picks the discards, and **printer.stet** handles steps and jams.
 - **state.stet** is what's saved. **talk.stet** serves a connection, by way of **protocol.stet**, **commands.stet** and **replies.stet**. To read the claims, start with those in commands.stet.
-- Four files are only for claims. **paper.stet** describes the real paper, **order.stet** the interleaved order, **queue.stet** which job has each sheet and how a cancel moves them, and **specs.stet** the whole spool.
+- Four files are only for claims. **paper.stet** describes the real paper, **order.stet** the interleaved order, **queue.stet** which job has each sheet and how a cancel or a rush moves them, and **specs.stet** the whole spool.
