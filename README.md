@@ -90,10 +90,10 @@ A refused request gets `ERR` and a word, which src/refusal.stet explains, and ch
 Requests can be sent without waiting for their replies. Any step since the last jam can be repeated, until its sheet is acknowledged.
 
 ## What's proved
-These hold of the commands, from a new spool through any series of requests.
+These rules hold from a new spool through any series of requests, within the limits under "Where the proofs stop".
 
 **The tray**
-- Once the listed discards are removed, what's left is every sheet up to the restart, once each, whole and in order.
+- Once the listed discards are removed, what's left is every sheet up to the last one to `keep`, once each, whole and in order.
 - Until it's collected, each acknowledged sheet has all the sides that its job asks for, with the right pages on them. A two-sided sheet is never sent as `only`.
 - Each page is printed once in a whole copy, where a reader would look for it, and blanks come only at the end. Every sheet of a copy has a page on it.
 - The staple is on the last side of each whole copy of a stapled job, and nowhere else.
@@ -103,12 +103,16 @@ These hold of the commands, from a new spool through any series of requests.
 - The printer is never given more sheets than it holds. It's only told to `WAIT` when it's full and has a finished sheet to acknowledge.
 - The next step gets `IDLE` exactly when every side of every requested sheet has been sent.
 - Asking for a step again gets the same side, and moves no paper.
-- Outside a jam, the printer's latest call isn't refused its next step, a repeat of any step since the last jam until that sheet is acknowledged, an `ACK` of a sheet whose sides were all sent, or a `JAM` that could be true and has no damage in a collected job. During a jam, the same report is accepted again, and so is `CLEARED`.
+- Outside a jam, the printer that last said `HELLO` can always:
+  - ask for its next step, or repeat any step since the last jam until that sheet is acknowledged
+  - `ACK` a sheet whose sides were all sent
+  - report any `JAM` that could be true, unless its damage is in a collected job.
+- During a jam, it can always send the same report again, or `CLEARED`.
 
 **Jams**
-- No sheet is kept unless all its sides were sent, it was acknowledged, and it's below any damage.
-- A stapled set that lost a sheet restarts from its first sheet, even if no paper was moving. Nothing below that set is discarded, and without staples, nothing below the first lost sheet is.
-- Each discard has the place that the printer reported, and the reason in the table above.
+- No sheet is kept unless all its sides were sent, it was acknowledged, and it's below any reported damage.
+- Printing restarts from the first sheet that's damaged or not yet acknowledged, or if that's in a stapled set, from the set's first sheet. So an unfinished stapled set restarts even if no paper was moving. Nothing below the restart is discarded.
+- Each discard is listed in the `tray` if it's at or below the reported `top`, and otherwise in the `path`, with its reason from the table above.
 - The restart sequence has each side of each discarded sheet once, in the interleaved order, and nothing else. That includes the sheets that an earlier jam left to redo.
 - After `CLEARED`, `NEXT` gives the listed sides at the listed steps, whatever else is requested, unless there's another jam.
 - No new sheet is begun, and the shape can't change, until every jam's discards have been redone.
@@ -130,18 +134,34 @@ These hold of the commands, from a new spool through any series of requests.
 - A rush is refused exactly when the spool holds no job by that name, or that job has a begun sheet.
 
 **Requests**
-- Only `ACK` acknowledges a sheet, only `COLLECT` collects one, only `SUBMIT` requests one, only `CANCEL` withdraws one, and only `HELLO` changes the shape or takes over from a connection. A jam keeps the report that began it, until `CLEARED`.
+- Only `ACK` acknowledges a sheet, only `COLLECT` collects one, only `SUBMIT` requests one, only `CANCEL` withdraws one, and only `HELLO` changes the shape or takes over as the printer. A jam keeps the report that began it, until `CLEARED`.
 - The printer can always call in with the shape that it had, even during a jam.
 
-**Saved jobs.** Jobs follow each other and are only changed by a cancel or a rush that spares every begun sheet, only requested sheets are fed, an acknowledged sheet is only redone after a jam, and a collected one never is. These four are also checked on every change, and nothing is saved if one is broken.
+**The saved spool**
+- Jobs follow each other with no gap or overlap.
+- A job keeps the name, pages, copies, layout and stapling that it was submitted with. Only sheets that aren't begun are ever moved or withdrawn.
+- Only requested sheets are fed.
+- An acknowledged sheet is only redone after a jam, and a collected one never is.
+
+Each change is also checked against these four, and isn't saved if that check fails.
 
 ### Where the proofs stop
 - They suppose a printer that prints each side it takes once, puts each back on the oldest sheet in its loop, and keeps its sheets in order.
+- They suppose that whenever `CLEARED` arrives, the current jam's discards have been removed. A repeated `CLEARED` can break that, as REVIEWS.md shows.
+- They take a job's sheets to be those that `SUBMIT` gave it. That a new job gets the sheets for all its copies is only tested.
+- They show where `SUBMIT`, `CANCEL` and `RUSH` put each job. That the printer's commands leave `queued` jobs in the same order is only tested.
 - They trust the store's tables, and that it gives back what was saved. That a saved spool's jobs fit its counters isn't checked when it's loaded.
-- They begin with a parsed request, and end at the values that a reply is written from, apart from the words `IDLE`, `WAIT` and `MORE`. Of a connection, they only show that no reply is held back while a later request is carried out.
+- They cover what a command does to the spool, and the values in its reply. They don't cover reading a request's text, or writing a reply's, apart from the words `IDLE`, `WAIT` and `MORE`.
+- Of a connection, they only show that no reply is held back while a later request is carried out. Handing each request to its command, remembering which connection said `HELLO`, and saving a change before its reply are only tested. A request that the rules above allow can still get `ERR down`.
 - They cover requests that don't panic. Parsing a line, `ACK` and `CLEARED` are proved not to, and the two `panic` calls about a sheet with no job are proved to be out of reach. Other panics, such as a counter that passes 2^56 or a job that's missing while a cancel or a rush moves it, aren't ruled out.
 
-The rest is only tested. That includes the text of requests and replies, putting a recovery's lines together, `STATUS`, `SHEET`, `JOB` and `JOBS` with the state that they give a job, that every job gets finished in the end, reading an older build's data, and surviving crashes and second connections. Many of those are tried against a model printer that jams at random while jobs are canceled and rushed, in src/commands.tests.
+The rest is only tested. That includes:
+- putting a recovery's lines together, and the sheets that `RESEND` names
+- the answers to `STATUS`, `SHEET`, `JOB` and `JOBS`
+- that every job gets finished in the end
+- reading an older build's data, and surviving crashes and second connections.
+
+Many of those are tried against a model printer that jams at random while jobs are canceled and rushed, in src/commands.tests.
 
 ## The code
 - **layout.stet**, **job.stet** and **imprint.stet** put pages and staples on sheets, and **path.stet** orders their sides.
