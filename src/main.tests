@@ -910,3 +910,83 @@ test "a shutdown doesn't wait for an idle client" {
     expect checkpoint().at - since.at < 1000
   })
 }
+
+// ## Repeated and late requests
+
+// Sends requests that set a test up, none of which may be refused.
+fn send_all(connection: Str, requests: [Str]) {
+  for request in requests {
+    expect send(connection, request).cut(' ').0 is "OK" | "STATUS" | "SIDE" | "RECOVERY"
+  }
+}
+
+test "a repeated CLEARED doesn't clear the jam that was reported after it" {
+  with_server(() => {
+    send_all("A", ["SUBMIT a 3 1 one-sided stapled", "SUBMIT b 1 1 one-sided", "HELLO 4 2"])
+    take_sides("A", 4)
+    send_all("A", ["ACK 3", "JAM 3", "CLEARED", "JAM 3 damaged 3"])
+    if each(false, true) {
+      kill()
+      start([])
+    }
+
+    play(
+      "B",
+      """
+        > HELLO 4 2
+        STATUS jammed collected=0 stacked=3 fed=3 requested=4 next=1 shape=4,2
+        > CLEARED
+        ERR unread
+        > JAM 3 damaged 3
+        RECOVERY keep=0
+        DISCARD tray sheets=1-2 spoiled-set
+        DISCARD tray sheets=3-3 damaged
+        RESEND sheets=1-4
+        SIDE 1 sheet=1 job=a copy=1/1 leaf=1/3 only=1
+        SIDE 2 sheet=2 job=a copy=1/1 leaf=2/3 only=2
+        SIDE 3 sheet=3 job=a copy=1/1 leaf=3/3 only=3 staple
+        SIDE 4 sheet=4 job=b copy=1/1 leaf=1/1 only=1
+        END
+        > CLEARED
+        OK
+        > CLEARED
+        OK
+        """,
+    )
+  })
+}
+
+test "a printer that calls in during a jam has to ask for the instructions before it clears it" {
+  with_server(() => {
+    send_all("A", ["SUBMIT a 2 1 one-sided stapled", "HELLO 4 2", "NEXT 1", "ACK 1"])
+    instructions = send("A", "JAM 1")
+    expect instructions.starts_with("RECOVERY keep=0\n")
+
+    expect send("B", "CLEARED") == "ERR hello"
+    send_all("B", ["HELLO 4 2"])
+    expect send("B", "CLEARED") == "ERR unread"
+    expect send("A", "RECOVERY") == instructions
+    expect send("A", "CLEARED") == "ERR replaced"
+    expect send("B", "JAM 1 damaged 1") == "ERR jammed"
+    expect send("B", "CLEARED") == "ERR unread"
+    send_all("B", ["RECOVERY", "HELLO 4 2"])
+    expect send("B", "CLEARED") == "ERR unread"
+    expect send("B", "RECOVERY") == instructions
+    expect send("B", "CLEARED") == "OK"
+
+    send_all("C", ["HELLO 4 2"])
+    expect send("C", "CLEARED") == "OK"
+  })
+}
+
+test "one jam's instructions don't count for another that looks the same" {
+  with_server(() => {
+    send_all("A", ["SUBMIT a 1 1 one-sided", "HELLO 4 2", "NEXT 1", "JAM 0"])
+    send_all("B", ["RECOVERY"])
+    send_all("A", ["CLEARED", "NEXT 1", "JAM 0"])
+    send_all("B", ["HELLO 4 2"])
+    expect send("B", "CLEARED") == "ERR unread"
+    expect send("B", "STATUS")
+      == "STATUS jammed collected=0 stacked=0 fed=1 requested=1 next=2 shape=4,2"
+  })
+}
