@@ -16,6 +16,9 @@ fn send(connection: Str, request: Str) -> Text {
   write_bytes(connection, "{request}\n", 10s).bytes().utf8_lossy().trim_end()
 }
 
+// Opens the named connection, and sends nothing on it.
+fn connect(connection: Str) { _ = write_bytes(connection, "", 100ms) }
+
 // Unlike `send`, this waits through a pause, until each request has a line or the connection ends.
 fn send_together(connection: Str, requests: [Str]) -> Text {
   replies = scenarios.write_bytes_until(
@@ -988,5 +991,122 @@ test "one jam's instructions don't count for another that looks the same" {
     expect send("B", "CLEARED") == "ERR unread"
     expect send("B", "STATUS")
       == "STATUS jammed collected=0 stacked=0 fed=1 requested=1 next=2 shape=4,2"
+  })
+}
+
+// ## A model of the connections
+// The spool has one sheet, which is begun and never acknowledged, so all its jams look the same.
+
+table Ask   | line: Str {
+  hello     | "HELLO 4 2"
+  reshape   | "HELLO 8 3"
+  recovery  | "RECOVERY"
+  next      | "NEXT 1"
+  jam       | "JAM 0"
+  false_jam | "JAM 2"
+  false_ack | "ACK 2"
+  cleared   | "CLEARED"
+}
+
+// `age` counts back from the newest open connection.
+type Age = Int where 0 <= it <= 2
+type Move = open | close(age: Age) | restart | ask(age: Age, asks: Asks)
+type Asks = List<Ask> where it.size <= 6
+type Moves = List<Move> where it.size <= 30
+
+// Connections are numbered in the order that they're opened.
+type Switchboard {
+  opened: Int = 0,
+  open: List<Int> = [],
+  callers: List<Int> = [],     // the connection of each HELLO that was accepted
+  informed: Set<Int> = Set(),  // those that got this jam's instructions since they last called in
+  is_jammed: Bool = false,
+  is_fed: Bool = false,
+}
+
+fn Switchboard.status(self) -> Text {
+  condition = if @is_jammed { "jammed" } else { "running" }
+  fed = if @is_fed { 1 } else { 0 }
+  "STATUS {condition} collected=0 stacked=0 fed={fed} requested=1 next={fed + 1} shape=4,2"
+}
+
+const only_side = "SIDE 1 sheet=1 job=a copy=1/1 leaf=1/1 only=1"
+
+fn Switchboard.instruct(edit self, connection: Int) -> Text {
+  @informed.add(connection)
+  discards = if @is_fed { "DISCARD path sheets=1-1 unacknowledged\n" } else { "" }
+  "RECOVERY keep=0\n{discards}RESEND sheets=1-1\n{only_side}\nEND"
+}
+
+fn Switchboard.answer(edit self, connection: Int, ask: Ask) -> Text {
+  match ask {
+    :recovery => if @is_jammed { @instruct(connection) } else { "ERR running" }
+    :reshape => if @is_jammed { "ERR jammed" } else { "ERR busy" }
+    :hello => {
+      @callers.push(connection)
+      @informed.swap_remove(connection)
+      @status()
+    }
+    _ if not @callers.has(connection) => "ERR hello"
+    _ if @callers.last() != connection => "ERR replaced"
+    :next | :false_jam | :false_ack if @is_jammed => "ERR jammed"
+    :false_jam => "ERR impossible"
+    :false_ack => "ERR unfinished"
+    :next => {
+      @is_fed = true
+      only_side
+    }
+    :jam => {
+      @is_jammed = true
+      @instruct(connection)
+    }
+    :cleared if not @is_jammed => if @is_fed { "ERR running" } else { "OK" }
+    :cleared if not @informed.has(connection) => "ERR unread"
+    :cleared => {
+      @is_jammed = false
+      @is_fed = false
+      @informed = Set()
+      "OK"
+    }
+  }
+}
+
+fn Switchboard.make(edit self, move: Move) {
+  match move {
+    :open => {
+      @opened += 1
+      @open.insert(0, @opened)
+      connect("{@opened}")
+    }
+    :close(age) => if age < @open.size { scenarios.close("{@open.remove(age)}") }
+    :restart => {
+      kill()
+      start([])
+      @open = []
+    }
+    :ask(age, asks) => {
+      while @open.size <= age { @make(:open) }
+      connection = @open[age]
+      for ask in asks {
+        expect send("{connection}", ask.line) == @answer(connection, ask)
+      }
+    }
+  }
+}
+
+test "whichever connections ask, only the right one acts, and a new one can always go on" (
+  is_jammed: Bool,
+  moves: Moves,
+) {
+  with_server(() => {
+    send_all("ann", ["SUBMIT a 1 1 one-sided"])
+    var board = Switchboard {}
+    board.make(:ask(0, [:hello, :next]))
+    if is_jammed { board.make(:ask(0, [:jam])) }
+    for move in moves { board.make(move) }
+
+    board.make(:open)
+    board.make(:ask(0, [:hello, :cleared, :recovery, :cleared]))
+    expect send("{board.opened}", "NEXT 1") == only_side
   })
 }
