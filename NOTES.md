@@ -25,6 +25,8 @@
     together.
 11. After a rush, the other jobs keep their order among themselves.
 12. A rush never changes a begun sheet's number, or a jam's instructions.
+13. A jam is never cleared by a connection that wasn't given its instructions, and a new connection
+    can always call in with the same shape, get them and clear it.
 
 ## Other rules
 **Jobs**

@@ -63,7 +63,7 @@ A request is one line of up to 256 bytes. A reply is one line too, except that a
 | `NEXT step` | Take a side. Steps count from 1, and from 1 again after a jam. The reply is `SIDE`, or `WAIT` until a sheet is acknowledged, or `IDLE` if there's no work. After those two, ask for the same step again |
 | `ACK n` | Say that every sheet up to n is whole and in the tray |
 | `JAM top [damaged n]` | Report a jam. `top` is the sheet that's now on top of the tray, in any condition. If the tray is empty, it's the last sheet that was collected, or 0. n is the lowest damaged sheet in the tray |
-| `CLEARED` | Say that the discards have been removed |
+| `CLEARED` | Say that the discards have been removed. During a jam it gets `ERR unread`, unless `JAM` or `RECOVERY` has given this connection that jam's instructions since its last accepted `HELLO` |
 
 A sheet is *begun* once `NEXT` has given any side of it, even if a jam has since discarded it. A job's state is `queued` if none of its sheets is begun, `done` if all are acknowledged and the current jam discards none of them, and otherwise `printing`. `canceled` means that a cancel took sheets from it.
 

@@ -132,8 +132,18 @@ pub fn call_in(edit state: State, shape: Shape) -> (Size, Text) {
   (state.printer.calls, replies.status(state))
 }
 
-pub fn run_for_printer(edit state: State, call: Size, command: PrinterCommand) -> Text {
+pub fn run_for_printer(
+  edit state: State,
+  call: Size,
+  has_instructions: Bool,
+  command: PrinterCommand,
+) -> Text {
   claim if is_valid(old state) { is_valid(state) }
+
+  // **Unseen jams.** Whatever is sent without a jam's instructions, that jam stays as it is.
+  claim if old state.printer.jam is not none and not has_instructions {
+    identical(state, old state)
+  }
 
   // The latest call's commands go to the functions below, whose claims say the rest.
   claim if call != old state.printer.calls {
@@ -147,7 +157,11 @@ pub fn run_for_printer(edit state: State, call: Size, command: PrinterCommand) -
         acknowledge(_, sheet) failed
       }
       :jam(report) => if succeeds { jam(_, report) returned result } else { jam(_, report) failed }
-      :cleared => if succeeds { cleared returned result } else { cleared failed }
+      :cleared => if succeeds {
+        cleared(_, has_instructions) returned result
+      } else {
+        cleared(_, has_instructions) failed
+      }
     }
   }
 
@@ -155,11 +169,11 @@ pub fn run_for_printer(edit state: State, call: Size, command: PrinterCommand) -
   claim before next(given, _) { identical(given, old state) }
   claim before acknowledge(given, _) { identical(given, old state) }
   claim before jam(given, _) { identical(given, old state) }
-  claim before cleared(given) { identical(given, old state) }
+  claim before cleared(given, _) { identical(given, old state) }
   claim every next(left, _) returned _ { identical(left, state) }
   claim every acknowledge(left, _) returned _ { identical(left, state) }
   claim every jam(left, _) returned _ { identical(left, state) }
-  claim every cleared(left) returned _ { identical(left, state) }
+  claim every cleared(left, _) returned _ { identical(left, state) }
 
   // An old connection may still have requests on their way, which mustn't mix with the new one's.
   if call != state.printer.calls { fail Refusal.replaced }
@@ -168,7 +182,7 @@ pub fn run_for_printer(edit state: State, call: Size, command: PrinterCommand) -
     :next(step) => next(edit state, step)
     :acknowledge(sheet) => acknowledge(edit state, sheet)
     :jam(report) => jam(edit state, report)
-    :cleared => cleared(edit state)
+    :cleared => cleared(edit state, has_instructions)
   }
 }
 
@@ -295,19 +309,23 @@ fn jam(edit state: State, report: Report) -> Text {
   replies.recovery(state)
 }
 
-fn cleared(edit state: State) -> Text {
+fn cleared(edit state: State, has_instructions: Bool) -> Text {
   spec before = old state.printer
   claim never panics
   claim if is_valid(old state) { is_valid(state) }
-  claim succeeds == (before.jam is not none or before.steps == 0)
-  claim told(state) == Told {
-    ..told(old state),
-    jam: none,
-    acknowledged: before.jam?.kept else before.path.stacked,
+  claim succeeds == if before.jam is none { before.steps == 0 } else { has_instructions }
+  claim if succeeds {
+    told(state) == Told {
+      ..told(old state),
+      jam: none,
+      acknowledged: before.jam?.kept else before.path.stacked,
+    }
+  } else {
+    identical(state, old state)
   }
 
   // Removing the listed discards leaves the kept sheets as they were, and no others.
-  claim if before.jam is some(plan) {
+  claim if succeeds and before.jam is some(plan) {
     every pile: [Paper] {
       if describes(old state, pile) {
         left = without(pile, plan.discards(before.path))
@@ -322,6 +340,6 @@ fn cleared(edit state: State) -> Text {
   claim owed(state) == owed(old state)
   claim if succeeds { state.printer.jam is none and state.printer.steps == 0 }
 
-  state.printer.clear_jam()
+  state.printer.clear_jam(has_instructions)
   "OK"
 }

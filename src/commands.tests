@@ -71,7 +71,7 @@ fn Room.ask(edit self, line: Str) -> Text {
       @call = call
       reply
     }
-    :printer(command) => run_for_printer(edit @state, @call, command)
+    :printer(command) => run_for_printer(edit @state, @call, has_instructions: true, command)
     :query(:status) => replies.status(@state)
     :query(:sheet(number)) => replies.sheet(@state, number)
     :query(:recovery) => replies.recovery(@state)

@@ -784,8 +784,21 @@ test "whatever fails, a jam gets one set of instructions" {
 test "whatever fails, a cleared jam restarts once" {
   with_server(() => {
     begin_report()
-    expect send("printer", "JAM 1").starts_with("RECOVERY keep=1\n")
-    expect send_through_faults("CLEARED") == "OK"
+    instructions = send("printer", "JAM 1")
+    expect instructions.starts_with("RECOVERY keep=1\n")
+    first_reply = simulate(() => send("printer", "CLEARED"))
+    expect first_reply is "" | "ERR down" | "OK"
+
+    status = send("again", "HELLO 3 2")
+    if status.starts_with("STATUS jammed ") {
+      expect first_reply != "OK"
+      expect send("again", "CLEARED") == "ERR unread"
+      expect send("again", "RECOVERY") == instructions
+    } else {
+      expect status.starts_with("STATUS running ")
+    }
+
+    expect send("again", "CLEARED") == "OK"
     expect send("again", "NEXT 1") == "SIDE 1 sheet=2 job=report copy=1/1 leaf=2/3 front=3"
   })
 }

@@ -196,12 +196,17 @@ pub fn Printer.report_jam(edit self, report: Report, job: Job?) {
   @jam = recovery.plan(@path, report, job)
 }
 
-// Records that the discards have been removed.
-pub fn Printer.clear_jam(edit self) {
+// Records that the discards have been removed. A sender without this jam's instructions can't have
+// done that, and may be repeating what it said of an earlier jam.
+pub fn Printer.clear_jam(edit self, has_instructions: Bool) {
+  claim if old @jam is not none {
+    if has_instructions { succeeds } else { fails :unread and self == old self }
+  }
+
   // **The tray.** Once the listed discards are removed, what's left is every sheet up to the
   // restart, once each, whole and in order, and printing goes on from the next.
-  claim if old @jam is some(jam) {
-    succeeds and @jam is none and every pile: [Paper] {
+  claim if succeeds and old @jam is some(jam) {
+    @jam is none and every pile: [Paper] {
       if is_tracked(pile, old @path) {
         left = without(pile, jam.discards(old @path))
         left == pile[..jam.kept] and is_perfect(left, jam.kept) and is_tracked(left, @path)
@@ -217,6 +222,8 @@ pub fn Printer.clear_jam(edit self) {
     if @steps > 0 { fail Refusal.running }
     return  // It's a repeat.
   }
+
+  if not has_instructions { fail Refusal.unread }
 
   @path.restart_after(jam.kept)
   @jam = none

@@ -12,5 +12,6 @@ pub type Refusal =
   | step  // That isn't the next step, or an earlier one whose sheet isn't acknowledged.
   | impossible  // The jam report doesn't fit the sheets that were fed and acknowledged.
   | jammed  // That has to wait until the jam is cleared.
+  | unread  // This connection hasn't been given the jam's instructions since it last said HELLO.
   | running  // The printer isn't jammed.
   | partial  // That sheet isn't the last of a job that's all in the tray.

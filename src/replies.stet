@@ -47,6 +47,8 @@ fn job_line(state: State, listed: Job) -> Text {
 }
 
 pub fn recovery(state: State) -> Text {
+  claim succeeds == (state.printer.jam is not none)
+
   jam = state.printer.jam else fail Refusal.running
   path = state.printer.path
   var lines: List<Text> = ["RECOVERY keep={jam.kept}"]

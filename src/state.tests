@@ -71,7 +71,7 @@ fn partly_begun() -> State {
   state.printer.call_in(Shape { capacity: 3, duplex: 1 })
   for step in 1..=2 { _ = state.printer.take_side(step, :one_sided) }
   state.printer.report_jam(Report { top: 0, damaged: none }, state.job_of(1))
-  state.printer.clear_jam()
+  state.printer.clear_jam(has_instructions: true)
   state
 }
 

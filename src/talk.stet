@@ -19,6 +19,16 @@ pub const options: listener.Options = listener.Options {
   memory_per_connection: 512 << 10,  // for a long restart sequence
 }
 
+// What the server remembers about one connection. None of it is saved.
+type Session {
+  call: Size? = none,  // This is set once the connection has called in as the printer.
+
+  // It was given a jam's instructions since its last accepted HELLO or CLEARED. While it's the
+  // printer, nobody else can clear a jam, so they're the current one's. Comparing the instructions
+  // wouldn't do, since two jams can have the same ones.
+  has_instructions: Bool = false,
+}
+
 pub fn handle_connection(edit connection: listener.Connection) {
   // Each reply is handed to the network before another request is carried out, so it never waits
   // for a later request to be saved.
@@ -26,11 +36,11 @@ pub fn handle_connection(edit connection: listener.Connection) {
     after listener.Connection.send returned _ { listener.Connection.flush returned _ }
   }
 
-  var call: Size? = none  // This is set once the connection has called in as the printer.
+  var session = Session {}
   loop {
     connection.mark_idle()  // A shutdown doesn't wait for a connection that is between requests.
     line = connection.read_line(max_line_size)
-    reply = respond(protocol.parse(line), edit call) catch e {
+    reply = respond(protocol.parse(line), edit session) catch e {
       match e {
         // The client may be speaking another protocol, so its later lines mustn't run as commands.
         Refusal(:unknown) => return connection.send("ERR unknown\n")
@@ -47,22 +57,45 @@ pub fn handle_connection(edit connection: listener.Connection) {
   }
 }
 
-fn respond(request: Request, edit call: Size?) -> Text {
+fn respond(request: Request, edit session: Session) -> Text {
+  claim if fails { session == old session }
+  claim if succeeds {
+    session.has_instructions == match request {
+      :query(:recovery) | :printer(:jam(_)) => true
+      :hello(_) | :printer(:cleared) => false
+      else => old session.has_instructions
+    }
+  }
+
+  claim before commands.run_for_printer(_, call, has_instructions, _) {
+    old session.call == call and old session.has_instructions == has_instructions
+  }
+
   match request {
     :query(:status) => replies.status(database.state())
     :query(:sheet(number)) => replies.sheet(database.state(), number)
-    :query(:recovery) => replies.recovery(database.state())
+    :query(:recovery) => {
+      reply = replies.recovery(database.state())
+      session.has_instructions = true
+      reply
+    }
     :query(:job(name)) => replies.job(database.state(), name)
     :query(:jobs(from)) => replies.jobs(database.state(), from)
     :command(command) => change(state => commands.run(edit state, command))
     :hello(shape) => {
-      (number, reply) = change(state => commands.call_in(edit state, shape))
-      call = number
+      (call, reply) = change(state => commands.call_in(edit state, shape))
+      session.call = call
+      session.has_instructions = false
       reply
     }
     :printer(command) => {
-      number = call else fail Refusal.hello
-      change(state => commands.run_for_printer(edit state, number, command))
+      call = session.call else fail Refusal.hello
+      reply = change(
+        state => commands.run_for_printer(edit state, call, session.has_instructions, command)
+      )
+      if command is :jam(_) { session.has_instructions = true }
+      if command is :cleared { session.has_instructions = false }
+      reply
     }
   }
 }
