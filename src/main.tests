@@ -1007,6 +1007,56 @@ test "one jam's instructions don't count for another that looks the same" {
   })
 }
 
+test "a late HELLO and ACK from an abandoned connection change nothing" {
+  with_server(() => {
+    send_all("A", ["SUBMIT a 2 1 one-sided stapled", "HELLO 4 2", "NEXT 1", "ACK 1"])
+    connect("B")
+    send_all("C", ["HELLO 4 2", "ACK 1", "JAM 1", "CLEARED", "NEXT 1"])
+    expect send("B", "HELLO 4 2\nACK 1") == "ERR replaced\nERR hello"
+    play(
+      "C",
+      """
+        > JAM 0
+        RECOVERY keep=0
+        DISCARD path sheets=1-1 unacknowledged
+        RESEND sheets=1-1
+        SIDE 1 sheet=1 job=a copy=1/1 leaf=1/2 only=1
+        END
+        """,
+    )
+  })
+}
+
+test "an older connection can't call in again, but a newer one can, even after a restart" {
+  with_server(() => {
+    send_all("A", ["HELLO 4 2"])
+    send_all("B", ["HELLO 4 2", "SUBMIT a 2 1 one-sided", "NEXT 1"])
+    scenarios.close("B")
+    for request in ["HELLO 4 2", "HELLO 8 3", "NEXT 2"] {
+      expect send("A", request) == "ERR replaced"
+    }
+
+    expect send("A", "HELLO 2 3") == "ERR bad"
+    expect send("A", "SUBMIT b 1 1 one-sided") == "OK sheets=3-3"
+
+    status = "STATUS running collected=0 stacked=0 fed=1 requested=3 next=2 shape=4,2"
+    for _ in 0..2 { expect send("C", "HELLO 4 2") == status }
+    kill()
+    start([])
+    expect send("D", "HELLO 4 2") == status
+  })
+}
+
+test "a HELLO that's refused doesn't shut out an older connection" {
+  with_server(() => {
+    send_all("A", ["SUBMIT a 2 1 one-sided", "HELLO 4 2", "NEXT 1"])
+    connect("B")
+    expect send("C", "HELLO 8 3") == "ERR busy"
+    send_all("B", ["HELLO 4 2"])
+    expect send("B", "ACK 1") == "OK"
+  })
+}
+
 // ## A model of the connections
 // The spool has one sheet, which is begun and never acknowledged, so all its jams look the same.
 
