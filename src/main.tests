@@ -1,4 +1,5 @@
 // These tests run the real main on a simulated network, disk and clock.
+import random
 import tasks
 import server/scenarios {
   checkpoint, kill, power_loss, send_sigterm, set_disk_fault, start, write_bytes,
@@ -1057,6 +1058,17 @@ test "a HELLO that's refused doesn't shut out an older connection" {
   })
 }
 
+test "when several connections call in at once, the newest ends up as the printer" {
+  with_server(() => {
+    for i in 0..3 { connect("printer-{i}") }
+    calls = simulate(only: [], () => tasks.map_index(3, i => send("printer-{i}", "HELLO 4 2")))
+    expect calls[2].starts_with("STATUS running ")
+    expect calls.all(reply => reply == calls[2] or reply == "ERR replaced")
+    expect tasks.map_index(3, i => send("printer-{i}", "NEXT 1"))
+      == ["ERR replaced", "ERR replaced", "IDLE"]
+  })
+}
+
 // ## A model of the connections
 // The spool has one sheet, which is begun and never acknowledged, so all its jams look the same.
 
@@ -1072,10 +1084,18 @@ table Ask   | line: Str {
 }
 
 // `age` counts back from the newest open connection.
-type Age = Int where 0 <= it <= 2
-type Move = open | close(age: Age) | restart | ask(age: Age, asks: Asks)
-type Asks = List<Ask> where it.size <= 6
-type Moves = List<Move> where it.size <= 30
+type Move = open | close(age: Size) | restart | ask(age: Size, asks: List<Ask>)
+
+// Generated lists of moves are too short for the connections to get in each other's way.
+fn draw_move(edit rng: random.Rng) -> Move {
+  match rng.below(40) {
+    0 => :restart
+    1..=3 => :open
+    4..=5 => :close(rng.below(3))
+    6..=15 => :ask(1 + rng.below(2), [Ask.all[rng.below(Ask.all.size)]])
+    else => :ask(0, [Ask.all[rng.below(Ask.all.size)]])
+  }
+}
 
 // Connections are numbered in the order that they're opened.
 type Switchboard {
@@ -1104,6 +1124,7 @@ fn Switchboard.instruct(edit self, connection: Int) -> Text {
 fn Switchboard.answer(edit self, connection: Int, ask: Ask) -> Text {
   match ask {
     :recovery => if @is_jammed { @instruct(connection) } else { "ERR running" }
+    :hello | :reshape if @callers.any(caller => caller > connection) => "ERR replaced"
     :reshape => if @is_jammed { "ERR jammed" } else { "ERR busy" }
     :hello => {
       @callers.push(connection)
@@ -1158,15 +1179,13 @@ fn Switchboard.make(edit self, move: Move) {
 }
 
 test "whichever connections ask, only the right one acts, and a new one can always go on" (
-  is_jammed: Bool,
-  moves: Moves,
+  seed: u64,
 ) {
   with_server(() => {
     send_all("ann", ["SUBMIT a 1 1 one-sided"])
-    var board = Switchboard {}
+    var board = Switchboard {}, rng = random.new(seed)
     board.make(:ask(0, [:hello, :next]))
-    if is_jammed { board.make(:ask(0, [:jam])) }
-    for move in moves { board.make(move) }
+    for _ in 0..500 { board.make(draw_move(edit rng)) }
 
     board.make(:open)
     board.make(:ask(0, [:hello, :cleared, :recovery, :cleared]))
