@@ -27,6 +27,7 @@
 12. A rush never changes a begun sheet's number, or a jam's instructions.
 13. A jam is never cleared by a connection that wasn't given its instructions, and a new connection
     can always call in with the same shape, get them and clear it.
+14. Once the printer has called in, no older connection can act as the printer again.
 
 ## Other rules
 **Jobs**

@@ -59,7 +59,7 @@ A request is one line of up to 256 bytes. A reply is one line too, except that a
 
 | The printer sends | To |
 |-|-|
-| `HELLO capacity duplex` | Call in, with 1 ≤ duplex ≤ capacity ≤ 1,000. This takes over from any earlier connection, and gets a `STATUS` line |
+| `HELLO capacity duplex` | Call in, with 1 ≤ duplex ≤ capacity ≤ 1,000. This takes over from any older connection, and gets a `STATUS` line. On a connection that reached the server before the one that last called in, it gets `ERR replaced`, even if that one has closed. A refused `HELLO` isn't a call |
 | `NEXT step` | Take a side. Steps count from 1, and from 1 again after a jam. The reply is `SIDE`, or `WAIT` until a sheet is acknowledged, or `IDLE` if there's no work. After those two, ask for the same step again |
 | `ACK n` | Say that every sheet up to n is whole and in the tray |
 | `JAM top [damaged n]` | Report a jam. `top` is the sheet that's now on top of the tray, in any condition. If the tray is empty, it's the last sheet that was collected, or 0. n is the lowest damaged sheet in the tray |
@@ -166,5 +166,5 @@ Many of those are tried against a model printer that jams at random while jobs a
 ## The code
 - **layout.stet**, **job.stet** and **imprint.stet** put pages and staples on sheets, and **path.stet** orders their sides.
 - **recovery.stet** picks the discards, and **printer.stet** handles steps and jams.
-- **state.stet** is what's saved. **talk.stet** serves a connection, by way of **protocol.stet**, **commands.stet** and **replies.stet**. To read the claims, start with those in commands.stet.
+- **state.stet** is what's saved. **arrivals.stet** numbers the connections, and **talk.stet** serves each one, by way of **protocol.stet**, **commands.stet** and **replies.stet**. To read the claims, start with those in commands.stet.
 - Four files are only for claims. **paper.stet** describes the real paper, **order.stet** the interleaved order, **queue.stet** which job has each sheet and how a cancel or a rush moves them, and **specs.stet** the whole spool.

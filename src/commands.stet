@@ -112,29 +112,27 @@ pub fn run(edit state: State, command: Command) -> Text {
   }
 }
 
-// Returns the number of this call too, which the connection shows with each later command.
-pub fn call_in(edit state: State, shape: Shape) -> (Size, Text) {
+pub fn call_in(edit state: State, connection: Size, shape: Shape) -> Text {
   claim if is_valid(old state) { is_valid(state) and keeps_the_pile(old state, state) }
   claim if is_valid(old state) { keeps_the_sequence(old state, state) }
 
-  // A printer can always call in as it was, even during a jam.
+  // A printer can always call in as it was, even during a jam, but never on an older connection.
   spec path = old state.printer.path
   spec is_empty = old state.printer.jam is none and path.stacked >= max(path.fed, path.discarded)
-  claim succeeds == (shape == path.shape or is_empty)
-
-  // Each call has a new number, which shuts out the calls before it.
+  claim succeeds == (connection >= old state.printer.caller and (shape == path.shape or is_empty))
   claim if succeeds {
-    result.0 > old state.printer.calls
-      and told(state) == Told { ..told(old state), calls: result.0, shape }
+    told(state) == Told { ..told(old state), caller: connection, shape }
+  } else {
+    identical(state, old state)
   }
 
-  state.printer.call_in(shape)
-  (state.printer.calls, replies.status(state))
+  state.printer.call_in(connection, shape)
+  replies.status(state)
 }
 
 pub fn run_for_printer(
   edit state: State,
-  call: Size,
+  connection: Size,
   has_instructions: Bool,
   command: PrinterCommand,
 ) -> Text {
@@ -145,8 +143,8 @@ pub fn run_for_printer(
     identical(state, old state)
   }
 
-  // The latest call's commands go to the functions below, whose claims say the rest.
-  claim if call != old state.printer.calls {
+  // The latest caller's commands go to the functions below, whose claims say the rest.
+  claim if connection != old state.printer.caller {
     fails :replaced and identical(state, old state)
   } else {
     match command {
@@ -176,7 +174,7 @@ pub fn run_for_printer(
   claim every cleared(left, _) returned _ { identical(left, state) }
 
   // An old connection may still have requests on their way, which mustn't mix with the new one's.
-  if call != state.printer.calls { fail Refusal.replaced }
+  if connection != state.printer.caller { fail Refusal.replaced }
 
   match command {
     :next(step) => next(edit state, step)

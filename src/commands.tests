@@ -57,7 +57,7 @@ type Room {
   taken: List<Text> = [],  // the SIDE lines since the last jam
   owed: Set<Int> = Set(),  // the sheets that were thrown away, and don't have all their sides again
   begun: Set<Int> = Set(),  // the sheets that NEXT has ever given a side of
-  call: Size = 0,
+  connection: Size = 0,
   step: Int = 1,
   acknowledged: Int = 0,
   collected: Int = 0,
@@ -67,11 +67,11 @@ fn Room.ask(edit self, line: Str) -> Text {
   match protocol.parse(line) {
     :command(command) => run(edit @state, command)
     :hello(shape) => {
-      (call, reply) = call_in(edit @state, shape)
-      @call = call
+      reply = call_in(edit @state, @connection + 1, shape)
+      @connection += 1
       reply
     }
-    :printer(command) => run_for_printer(edit @state, @call, has_instructions: true, command)
+    :printer(command) => run_for_printer(edit @state, @connection, has_instructions: true, command)
     :query(:status) => replies.status(@state)
     :query(:sheet(number)) => replies.sheet(@state, number)
     :query(:recovery) => replies.recovery(@state)

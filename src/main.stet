@@ -3,10 +3,10 @@
 // A print spool that works out what to discard and resend after a jam. README.md has the protocol.
 import cli
 import net
+import serving
 import system
-import tasks
-import server/listener
 import server/saved_state
+import ./arrivals
 import ./state { database }
 import ./talk
 
@@ -16,15 +16,19 @@ data Options is cli.Cli {
 }
 
 fn run_listener(address: net.Address) {
-  has_listened = listener.serve(
-    address.host,
-    address.port,
+  _serving = serving.begin()
+  socket = net.listen(address.host, address.port)
+  port = net.LocalPort.of_conn(socket) else panic("a TCP listener has a port")
+  Console.line("listening on {address.line_with_port(port)}")
+
+  // After a restart, every connection is newer than the one that last called in.
+  arrivals.serve(
+    socket,
     talk.options,
-    port => Console.line("listening on {address.line_with_port(port)}"),
-    connection => talk.handle_connection(edit connection),
+    last_number: database.state().printer.caller,
+    (connection, number) => talk.handle_connection(edit connection, number),
     talk.send_goodbye,
   )
-  if not has_listened { tasks.quit(1) }
 }
 
 fn main() {

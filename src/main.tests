@@ -212,9 +212,10 @@ test "a printer that lost several replies gets the same sides again, even after 
 test "when two printers call in at once, only one can go on" {
   with_server(() => {
     expect send("ann", "SUBMIT memo 1 1 one-sided") == "OK sheets=1-1"
-    _ = simulate(only: [], () => tasks.map_index(2, i => send("printer-{i}", "HELLO 3 2")))
+    calls = simulate(only: [], () => tasks.map_index(2, i => send("printer-{i}", "HELLO 3 2")))
     replies = tasks.map_index(2, i => send("printer-{i}", "NEXT 1"))
-    expect replies.sorted() == ["ERR replaced", "SIDE 1 sheet=1 job=memo copy=1/1 leaf=1/1 only=1"]
+    refusal = if calls.has("ERR replaced") { "ERR hello" } else { "ERR replaced" }
+    expect replies.sorted() == [refusal, "SIDE 1 sheet=1 job=memo copy=1/1 leaf=1/1 only=1"]
   })
 }
 
@@ -1063,9 +1064,12 @@ test "when several connections call in at once, the newest ends up as the printe
     for i in 0..3 { connect("printer-{i}") }
     calls = simulate(only: [], () => tasks.map_index(3, i => send("printer-{i}", "HELLO 4 2")))
     expect calls[2].starts_with("STATUS running ")
-    expect calls.all(reply => reply == calls[2] or reply == "ERR replaced")
-    expect tasks.map_index(3, i => send("printer-{i}", "NEXT 1"))
-      == ["ERR replaced", "ERR replaced", "IDLE"]
+    expect send("printer-2", "NEXT 1") == "IDLE"
+    for i in 0..2 {
+      reply = send("printer-{i}", "NEXT 1")
+      expect (calls[i] == calls[2] and reply == "ERR replaced")
+        or (calls[i] == "ERR replaced" and reply == "ERR hello")
+    }
   })
 }
 

@@ -1,5 +1,5 @@
-// What the spool remembers about its one printer. Each request is safe to repeat, since the
-// printer can't tell a lost request from a lost reply.
+// What the spool remembers about its one printer. Its requests have to bear repeating, since it
+// can't tell a lost request from a lost reply.
 //
 // Every method claims that the path still describes the real paper, which paper.stet defines.
 import server/store
@@ -14,7 +14,7 @@ import ./refusal { Refusal }
 pub type Step = Int where it >= 1
 
 pub type Printer {
-  pub readonly calls: Size = 0,  // how many times it has called in
+  pub readonly caller: Size = 0,  // the number of the connection that last called in
   pub readonly path: Path = Path.new(),
   pub readonly steps: Size = 0,               // how many sides it has taken
   pub readonly sent: Map<Int, Side> = Map(),  // each step's side, until its sheet is acknowledged
@@ -23,8 +23,12 @@ pub type Printer {
   claim @jam is not some(jam) or jam.kept <= @path.stacked
   claim every step, side in @sent { 1 <= step <= @steps and side.sheet > @path.stacked }
 
+  // **No way back.** A connection that's older than the caller can never become it.
+  claim every method { @caller >= old @caller }
+
 pub Printer is store.Row {
   version = 2
+  caller as "calls"  // An older build's count of calls will do, as numbers go on from this one.
 
   fn upgrade(take old: PrinterV1) -> Printer {
     var sent = Map<Int, Side>()
@@ -32,7 +36,7 @@ pub Printer is store.Row {
       sent[old.steps] = side
     }
 
-    Printer { calls: old.calls, path: old.path, steps: old.steps, sent, jam: old.jam }
+    Printer { caller: old.calls, path: old.path, steps: old.steps, sent, jam: old.jam }
   }
 }
 
@@ -54,13 +58,16 @@ pub fn Printer.new() -> Printer {
   Printer {}
 }
 
-pub fn Printer.call_in(edit self, shape: Shape) {
+pub fn Printer.call_in(edit self, connection: Size, shape: Shape) {
   claim every pile: [Paper] {
     if is_tracked(pile, old @path) { is_tracked(pile, @path) }
   }
 
-  // A printer can always call in as it was, and in a new shape once it has nothing left to finish.
-  claim if shape == old @path.shape {
+  // On its own connection or a newer one, a printer can always call in as it was, and in a new
+  // shape once it has nothing left to finish.
+  claim if connection < old @caller {
+    fails :replaced
+  } else if shape == old @path.shape {
     succeeds
   } else if @jam is not none {
     fails :jammed
@@ -70,11 +77,12 @@ pub fn Printer.call_in(edit self, shape: Shape) {
     succeeds
   }
 
-  claim if succeeds { @path.shape == shape and @calls == old @calls + 1 } else { self == old self }
+  claim if succeeds { @path.shape == shape and @caller == connection } else { self == old self }
 
+  if connection < @caller { fail Refusal.replaced }
   if shape != @path.shape { @check_not_jammed() }
   @path.reshape(shape)
-  @calls += 1
+  @caller = connection
 }
 
 pub fn Printer.take_side(edit self, step: Step, upcoming: Upcoming) -> Offer {

@@ -8,7 +8,7 @@ pub type Refusal =
   | busy  // A begun job can't be rushed, and a printer with sheets to finish can't change shape.
   | unfinished  // Some of that sheet's sides haven't been sent.
   | hello  // That command is the printer's, and this connection hasn't said HELLO.
-  | replaced  // The printer has called in again, on another connection.
+  | replaced  // The printer has called in on a newer connection.
   | step  // That isn't the next step, or an earlier one whose sheet isn't acknowledged.
   | impossible  // The jam report doesn't fit the sheets that were fed and acknowledged.
   | jammed  // That has to wait until the jam is cleared.

@@ -30,7 +30,7 @@ pub spec fn is_wanted(state: State, side: Side) -> Bool {
 pub spec data Told {
   requested: Int,
   collected: Int,
-  calls: Int,
+  caller: Int,
   shape: Shape,
   acknowledged: Int,
   jam: Report?,
@@ -40,7 +40,7 @@ pub spec fn told(state: State) -> Told {
   Told {
     requested: state.requested,
     collected: state.collected,
-    calls: state.printer.calls,
+    caller: state.printer.caller,
     shape: state.printer.path.shape,
     acknowledged: state.printer.path.stacked,
     jam: state.printer.jam?.report,

@@ -21,7 +21,8 @@ pub const options: listener.Options = listener.Options {
 
 // What the server remembers about one connection. None of it is saved.
 type Session {
-  call: Size? = none,  // This is set once the connection has called in as the printer.
+  number: Size,  // This is higher for a connection that reached the server later.
+  has_called_in: Bool = false,
 
   // It was given a jam's instructions since its last accepted HELLO or CLEARED. While it's the
   // printer, nobody else can clear a jam, so they're the current one's. Comparing the instructions
@@ -29,14 +30,14 @@ type Session {
   has_instructions: Bool = false,
 }
 
-pub fn handle_connection(edit connection: listener.Connection) {
+pub fn handle_connection(edit connection: listener.Connection, number: Size) {
   // Each reply is handed to the network before another request is carried out, so it never waits
   // for a later request to be saved.
   claim before respond(_, _) {
     after listener.Connection.send returned _ { listener.Connection.flush returned _ }
   }
 
-  var session = Session {}
+  var session = Session { number }
   loop {
     connection.mark_idle()  // A shutdown doesn't wait for a connection that is between requests.
     line = connection.read_line(max_line_size)
@@ -59,6 +60,8 @@ pub fn handle_connection(edit connection: listener.Connection) {
 
 fn respond(request: Request, edit session: Session) -> Text {
   claim if fails { session == old session }
+  claim session.number == old session.number
+  claim session.has_called_in == (old session.has_called_in or (succeeds and request is :hello(_)))
   claim if succeeds {
     session.has_instructions == match request {
       :query(:recovery) | :printer(:jam(_)) => true
@@ -67,8 +70,10 @@ fn respond(request: Request, edit session: Session) -> Text {
     }
   }
 
-  claim before commands.run_for_printer(_, call, has_instructions, _) {
-    old session.call == call and old session.has_instructions == has_instructions
+  // The commands are told the truth about their connection.
+  claim before commands.call_in(_, number, _) { number == old session.number }
+  claim before commands.run_for_printer(_, number, has_instructions, _) {
+    old session == Session { number, has_called_in: true, has_instructions }
   }
 
   match request {
@@ -83,15 +88,20 @@ fn respond(request: Request, edit session: Session) -> Text {
     :query(:jobs(from)) => replies.jobs(database.state(), from)
     :command(command) => change(state => commands.run(edit state, command))
     :hello(shape) => {
-      (call, reply) = change(state => commands.call_in(edit state, shape))
-      session.call = call
+      reply = change(state => commands.call_in(edit state, session.number, shape))
+      session.has_called_in = true
       session.has_instructions = false
       reply
     }
     :printer(command) => {
-      call = session.call else fail Refusal.hello
+      if not session.has_called_in { fail Refusal.hello }
       reply = change(
-        state => commands.run_for_printer(edit state, call, session.has_instructions, command)
+        state => commands.run_for_printer(
+          edit state,
+          session.number,
+          session.has_instructions,
+          command,
+        )
       )
       if command is :jam(_) { session.has_instructions = true }
       if command is :cleared { session.has_instructions = false }
