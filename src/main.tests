@@ -1073,6 +1073,26 @@ test "when several connections call in at once, the newest ends up as the printe
   })
 }
 
+test "a job that was cut short is only reprinted under another name, or once it's collected" {
+  with_server(() => {
+    send_all("A", ["SUBMIT b 100 1 one-sided", "HELLO 4 2", "NEXT 1", "NEXT 2", "CANCEL b now"])
+    expect send("A", "SUBMIT b 100 1 one-sided") == "ERR canceled"
+    expect send("A", "SUBMIT b 99 1 one-sided") == "ERR exists"
+    expect send("A", "SUBMIT b2 100 1 one-sided") == "OK sheets=3-102"
+    send_all("A", ["ACK 2", "COLLECT 2"])
+    expect send("A", "SUBMIT b 100 1 one-sided") == "OK sheets=103-202"
+  })
+}
+
+test "a SUBMIT can still be repeated after a cancel that took nothing" {
+  with_server(() => {
+    send_all("A", ["SUBMIT a 3 1 one-sided", "HELLO 4 2", "NEXT 1"])
+    expect send("A", "CANCEL a") == "OK sheets=1-3"
+    expect send("A", "JOB a") == "JOB a 3 1 one-sided sheets=1-3 printing"
+    expect send("A", "SUBMIT a 3 1 one-sided") == "OK sheets=1-3"
+  })
+}
+
 // ## A model of the connections
 // The spool has one sheet, which is begun and never acknowledged, so all its jams look the same.
 
