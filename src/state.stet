@@ -235,6 +235,17 @@ pub fn State.submit(edit self, ticket: Ticket) -> Job {
     none => if (old @jobs).size() >= max_jobs { fails :full } else { succeeds }
   }
 
+  // **The whole job.** New or not, a job that's accepted has every sheet of every copy in the
+  // spool.
+  claim if succeeds {
+    result.ticket == ticket
+      and result.last_sheet() + 1 - result.first_sheet == ticket.copies * ticket.sheets_per_set()
+  }
+
+  claim if (old self).has_jobs_in_line() and succeeds {
+    every sheet in result.first_sheet..result.last_sheet() + 1 { @owner(sheet) == result }
+  }
+
   // A new job gets the sheets after the last one's, and every other sheet keeps its job.
   claim if succeeds and (old self).job_named(ticket.name) is none {
     result.ticket == ticket
