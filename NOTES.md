@@ -28,13 +28,13 @@
 13. A jam is never cleared by a connection that wasn't given its instructions, and a new connection
     can always call in with the same shape, get them and clear it.
 14. Once the printer has called in, no older connection can act as the printer again.
+15. When `SUBMIT` gets `OK`, the sheets that it names hold every page of every copy that I asked for.
 
 ## Other rules
 **Jobs**
 - Jobs print in the order that they arrive unless one is rushed, and outlive the server.
 - Copies are collated, and each starts on a new sheet.
 - A booklet is one folded signature, padded at its end to a multiple of four pages.
-- The same ticket under the same name is the same job, even if a cancel has shortened it.
 - Once a job is collected or removed, its name is forgotten, so a repeated `SUBMIT` queues it anew.
 
 **Cancels**

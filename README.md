@@ -67,6 +67,8 @@ A request is one line of up to 256 bytes. A reply is one line too, except that a
 
 A sheet is *begun* once `NEXT` has given any side of it, even if a jam has since discarded it. A job's state is `queued` if none of its sheets is begun, `done` if all are acknowledged and the current jam discards none of them, and otherwise `printing`. `canceled` means that a cancel took sheets from it.
 
+A `SUBMIT` of a ticket that the spool already holds queues nothing, and gets that job's sheets. But if the job is `canceled`, it gets `ERR canceled`, so to reprint it, use another name or collect it first. A different ticket under a name that's in use gets `ERR exists`.
+
 A cancel removes a job that has no begun sheet, which frees its name and its place. Any other job ends with the last copy that has a begun sheet, or with `now`, at its last begun sheet, which still gets its back. The sheets that stay are laid out as submitted, so a stapled set that's cut short gets no staple. Later jobs move up, which takes about a tenth of a second for 10,000 of them. You can cancel during a jam, whose instructions don't change.
 
 A rush puts a job after the one that the printer is on, which has the sheet that `STATUS` gives as `fed`, and is finished first with all its copies. If the spool holds no such job, the rushed job goes to the front. But it never passes a begun sheet, so after `CLEARED` it also waits for any later jobs that have discards to redo. The jobs that it passes move back, which takes about a tenth of a second for 10,000 of them, and a later rush of another job goes ahead of it. You can rush during a jam too.

@@ -142,7 +142,11 @@ fn Room.submit_again(edit self, choice: Size) {
   waiting = @jobs.filter(job => job.last_sheet > @collected)
   if waiting.is_empty() { return }
   job = waiting[choice % waiting.size]
-  expect @ask("SUBMIT {job.ticket}") == "OK {job.sheets()}"
+  if job.is_canceled {
+    expect @ask("SUBMIT {job.ticket}") fails :canceled
+  } else {
+    expect @ask("SUBMIT {job.ticket}") == "OK {job.sheets()}"
+  }
 }
 
 fn Room.cancel(edit self, cancel: Cancel) {

@@ -456,7 +456,7 @@ test "a cancel finishes the copy that has begun, and a repeated SUBMIT restores 
         > CANCEL a
         OK sheets=1-3
         > SUBMIT a 6 5 two-sided stapled
-        OK sheets=1-3
+        ERR canceled
         > SUBMIT a 6 1 two-sided stapled
         ERR exists
         > JOB a

@@ -4,6 +4,7 @@ pub type Refusal =
   | bad  // An argument is missing, malformed or out of range.
   | missing  // The spool has no such sheet or job, or it has been collected.
   | exists  // A different job has that name.
+  | canceled  // A cancel has taken sheets from that job, and it isn't collected yet.
   | full  // The spool has no room for another job.
   | busy  // A begun job can't be rushed, and a printer with sheets to finish can't change shape.
   | unfinished  // Some of that sheet's sides haven't been sent.

@@ -224,13 +224,16 @@ pub fn State.imprint_of(self, side: Side) -> Imprint {
   imprint.of(job, side.sheet, side.face)
 }
 
-// Queues a job. A repeat of a ticket gets the job that's already there, so it's safe to retry.
+// Queues a job. A repeat of a ticket gets the job that's already there, unless that has lost
+// sheets.
 pub fn State.submit(edit self, ticket: Ticket) -> Job {
   claim match (old self).job_named(ticket.name) {
-    some(existing) => if existing.ticket == ticket {
-      succeeds and result == existing
-    } else {
+    some(existing) => if existing.ticket != ticket {
       fails :exists
+    } else if existing.canceled > 0 {
+      fails :canceled
+    } else {
+      succeeds and result == existing
     }
     none => if (old @jobs).size() >= max_jobs { fails :full } else { succeeds }
   }
@@ -265,6 +268,7 @@ pub fn State.submit(edit self, ticket: Ticket) -> Job {
 
   if @job_named(ticket.name) is some(existing) {
     if existing.ticket != ticket { fail Refusal.exists }
+    if existing.canceled > 0 { fail Refusal.canceled }
     return existing
   }
 
