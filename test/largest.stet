@@ -70,6 +70,7 @@ fn fill_and_jam(edit connection: listener.Connection) {
 
 fn recover(edit connection: listener.Connection) {
   check(edit connection, "HELLO {capacity} {capacity}", "STATUS jammed")
+  check(edit connection, "CLEARED", "ERR unread")
   check(edit connection, "RECOVERY", "RECOVERY keep=0")
   lines = read_through_end(edit connection)
   expected: List<Text> = [
@@ -104,6 +105,7 @@ fn fill_and_cancel(edit connection: listener.Connection) {
   check(edit connection, "SUBMIT last 1 1 one-sided", "ERR full")
   check_quick(edit connection, "CANCEL huge", "OK sheets=10000-34999")
   check_quick(edit connection, "CANCEL huge now", "OK sheets=10000-10999")
+  check(edit connection, "SUBMIT huge 100000 100000 booklet stapled", "ERR canceled")
   check_quick(edit connection, "CANCEL late", "OK removed")
   check(edit connection, "SUBMIT last 1 1 one-sided", "OK sheets=99980000011000-99980000011000")
 }
