@@ -1,11 +1,7 @@
 # Notes
 
 ## Open questions about the spec
-- **Where should a rushed job go while a jam's discards are being redone?** The ticket puts it after
-  the job with sheet `fed`. But `CLEARED` takes `fed` back to the last kept sheet, so later jobs can
-  have discards still to redo. Passing those would renumber them and resend other sheets in their
-  place, against rule 4. So here it follows the job with the last begun sheet, which at any other
-  time is the ticket's place. The alternative is `ERR busy` until the printer is back on that job.
+None.
 
 ## Rules that must always hold
 1. Once I've removed the listed discards, the tray holds every sheet that was asked for and not
@@ -44,14 +40,14 @@
 - Later jobs move up, so sheet numbers have no gaps. The sheets that stay are laid out as submitted.
 - A stapled set that's cut short gets no staple. For jams it's a set that ends where it was cut.
 - A cancel doesn't change a jam's instructions, and every jam's discards are still redone.
-- A cancel is saved before it's answered, and takes well under a second with 10,000 jobs queued.
+- A cancel is saved before it's answered. By itself it takes well under a second with 10,000 jobs.
 
 **Rushes**
 - A rushed job follows the last job that has a begun sheet, with all of that job's copies. If the
   spool holds no such job, it goes to the front. The jobs that it passes move back.
 - Only a `queued` job can be rushed. One whose begun sheets were all discarded is still `printing`.
 - A rush leaves no mark on the job, so a later rush of another job goes ahead of it.
-- A rush is saved before it's answered, and takes well under a second with 10,000 jobs queued.
+- A rush is saved before it's answered. By itself it takes well under a second with 10,000 jobs.
 
 **Printing**
 - A two-sided sheet with a blank back still goes round the duplex loop, and that back is sent.

@@ -87,9 +87,27 @@ A recovery gives the last sheet to `keep`. Each `DISCARD` names some sheets, whe
 
 `RESEND` names the sheets that will be redone, including any that an earlier jam cost and that haven't been begun again. The `SIDE` lines after it are the restart sequence, which is what `NEXT` will give after `CLEARED`. At most 1,000 are listed, and `MORE` says that the sequence goes on.
 
-A refused request gets `ERR` and a word, which src/refusal.stet explains, and changes nothing. `ERR down` means that the server is full or couldn't save, and the request may or may not have taken effect. After that or a lost reply, connect again, say `HELLO` if you're the printer, and repeat the request. That's safe, except that a name is forgotten once its job is collected or removed. A repeated `SUBMIT` then queues it anew, and a repeated `CANCEL` or `RUSH` gets `ERR missing`, or acts on a new job that has taken the name. Jobs have no ids, so a name means whichever job has it when the request arrives. A repeated `RUSH` also goes ahead of any job that was rushed in between, or gets `ERR busy` if its job has since begun.
+A refused request gets `ERR` and a word, which src/refusal.stet explains, and changes nothing. `ERR down` means that the server is full or couldn't save, and the request may or may not have taken effect.
 
-Requests can be sent without waiting for their replies. Any step since the last jam can be repeated, until its sheet is acknowledged.
+Requests can be sent without waiting for their replies, but see "Limits" for `HELLO` and `CLEARED`.
+
+### When a repeat is safe
+After `ERR down` or a lost reply, open a new connection, and don't go back to an older one. If you're the printer, say `HELLO` and wait for its reply. Then repeat the requests that weren't answered, in order.
+
+| A repeat of | Is safe |
+|-|-|
+| `STATUS`, `SHEET`, `JOB`, `JOBS`, `RECOVERY`, `COLLECT` | Always |
+| `HELLO` | Always, but during a jam you then have to ask for the instructions again |
+| `NEXT`, `ACK`, `JAM` | Unless a jam has been cleared since you first sent it. It would then take a side of the restart, acknowledge a redone sheet or report a new jam. During a jam, `NEXT` and `ACK` get `ERR jammed`. Otherwise a step gets the same side until its sheet is acknowledged, and then `ERR step` |
+| `CLEARED` | Unless this connection has since been given a later jam's instructions, which you haven't followed. Outside a jam it changes nothing, and gets `OK`, or `ERR running` once a step has been taken. If it gets `ERR unread`, send `RECOVERY`, remove any of those discards that are still there, and send it again |
+| `SUBMIT` | Until its job is collected or removed. The name is then forgotten, and the job is queued anew. Until then it gets the job's sheets, or `ERR canceled` if a cancel has taken any |
+| `CANCEL`, `RUSH` | Unless its job has been collected or removed, and a new one has taken the name. Jobs have no ids, so it acts on that one, or gets `ERR missing` if there's none. A repeated `RUSH` also goes ahead of any job that was rushed in between, or gets `ERR busy` if its job has since begun |
+
+## Limits
+- The server can't tell whether instructions were followed, or tell a connection that a proxy opens late from a new one. A printer should read the instructions before it sends `CLEARED`, and wait for the reply to `HELLO`.
+- A cancel or a rush between two pages of `JOBS` can make them skip or repeat a job.
+- The times for cancels and rushes are for one at a time. A burst can hold up the printer, and a long queue is quickest to cancel from its back.
+- Saved data that's cut short after a kill can open at an earlier state.
 
 ## What's proved
 These rules hold from a new spool through any series of requests, within the limits under "Where the proofs stop".
@@ -105,11 +123,11 @@ These rules hold from a new spool through any series of requests, within the lim
 - The printer is never given more sheets than it holds. It's only told to `WAIT` when it's full and has a finished sheet to acknowledge.
 - The next step gets `IDLE` exactly when every side of every requested sheet has been sent.
 - Asking for a step again gets the same side, and moves no paper.
-- Outside a jam, the printer that last said `HELLO` can always:
+- Outside a jam, the connection that last called in can always:
   - ask for its next step, or repeat any step since the last jam until that sheet is acknowledged
   - `ACK` a sheet whose sides were all sent
   - report any `JAM` that could be true, unless its damage is in a collected job.
-- During a jam, it can always send the same report again, or `CLEARED`.
+- During a jam, it can always send the same report again, or `CLEARED` once it has the instructions.
 
 **Jams**
 - No sheet is kept unless all its sides were sent, it was acknowledged, and it's below any reported damage.
@@ -137,7 +155,14 @@ These rules hold from a new spool through any series of requests, within the lim
 
 **Requests**
 - Only `ACK` acknowledges a sheet, only `COLLECT` collects one, only `SUBMIT` requests one, only `CANCEL` withdraws one, and only `HELLO` changes the shape or takes over as the printer. A jam keeps the report that began it, until `CLEARED`.
-- The printer can always call in with the shape that it had, even during a jam.
+- When `SUBMIT` gets `OK`, the sheets that it names all belong to a job with that ticket, and there are as many as all its copies need.
+
+**Connections**
+
+Each connection gets a number. That a newer one's is higher, after a restart too, is only tested.
+- Only the connection that last called in can act as the printer, and one with a lower number can never call in again.
+- That connection, or one with a higher number, can always call in with the same shape, even during a jam. `RECOVERY` is answered exactly when there's a jam.
+- A connection can't clear a jam unless `JAM` or `RECOVERY` has been answered on it since its last accepted `HELLO` or `CLEARED`. That this answer was always the current jam's instructions is only tested.
 
 **The saved spool**
 - Jobs follow each other with no gap or overlap.
@@ -149,12 +174,11 @@ Each change is also checked against these four, and isn't saved if that check fa
 
 ### Where the proofs stop
 - They suppose a printer that prints each side it takes once, puts each back on the oldest sheet in its loop, and keeps its sheets in order.
-- They suppose that whenever `CLEARED` arrives, the current jam's discards have been removed. A repeated `CLEARED` can break that, as REVIEWS.md shows.
-- They take a job's sheets to be those that `SUBMIT` gave it. That a new job gets the sheets for all its copies is only tested.
+- They suppose that a jam's discards have been removed when its `CLEARED` is accepted.
 - They show where `SUBMIT`, `CANCEL` and `RUSH` put each job. That the printer's commands leave `queued` jobs in the same order is only tested.
 - They trust the store's tables, and that it gives back what was saved. That a saved spool's jobs fit its counters isn't checked when it's loaded.
 - They cover what a command does to the spool, and the values in its reply. They don't cover reading a request's text, or writing a reply's, apart from the words `IDLE`, `WAIT` and `MORE`.
-- Of a connection, they only show that no reply is held back while a later request is carried out. Handing each request to its command, remembering which connection said `HELLO`, and saving a change before its reply are only tested. A request that the rules above allow can still get `ERR down`.
+- Of a connection, they show the rules above, and that no reply is held back while a later request is carried out. Handing each request to its command, keeping what's known of a connection between its requests, and saving a change before its reply are only tested. A request that the rules above allow can still get `ERR down`.
 - They cover requests that don't panic. Parsing a line, `ACK` and `CLEARED` are proved not to, and the two `panic` calls about a sheet with no job are proved to be out of reach. Other panics, such as a counter that passes 2^56 or a job that's missing while a cancel or a rush moves it, aren't ruled out.
 
 The rest is only tested. That includes:

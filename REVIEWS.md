@@ -1,4 +1,5 @@
 # Reviews
+Both bugs below have since been fixed, and so has the reprint of a canceled job that got `OK`.
 
 ## 2027-01-08, at 45bcac3
 One bug, which needs two requests sent together and both replies lost.
