@@ -39,6 +39,25 @@ fn play(connection: Str, conversation: Str) {
   }
 }
 
+// Sends requests that set a test up, none of which may be refused.
+fn send_all(connection: Str, requests: [Str]) {
+  for request in requests {
+    expect send(connection, request).cut(' ').0 is "OK" | "STATUS" | "SIDE" | "RECOVERY"
+  }
+}
+
+// Takes the first `count` sides since the last jam.
+fn take_sides(connection: Str, count: Size) {
+  for step in 1..=count {
+    expect send(connection, "NEXT {step}").starts_with("SIDE {step} ")
+  }
+}
+
+// The restart sequence in a jam's instructions.
+fn listed_sides(instructions: Str) -> Text {
+  instructions.lines().filter(line => line.starts_with("SIDE")).join("\n")
+}
+
 // ## Jobs
 
 test "each job's sheets follow the last job's, and each copy starts on a new sheet" {
@@ -174,7 +193,7 @@ test "the printer takes interleaved sides, across jobs, and no more than it hold
 
 test "a printer that lost a reply calls in again and gets the same side, and its old call is over" {
   with_server(() => {
-    _ = send("old", "SUBMIT memo 3 1 one-sided\nHELLO 3 2\nNEXT 1\nNEXT 2")
+    send_all("old", ["SUBMIT memo 3 1 one-sided", "HELLO 3 2", "NEXT 1", "NEXT 2"])
     play(
       "new",
       """
@@ -200,7 +219,7 @@ test "a printer that lost a reply calls in again and gets the same side, and its
 
 test "a printer that lost several replies gets the same sides again, even after a power failure" {
   with_server(() => {
-    _ = send("old", "SUBMIT report 6 1 two-sided\nHELLO 3 2\nNEXT 1")
+    send_all("old", ["SUBMIT report 6 1 two-sided", "HELLO 3 2", "NEXT 1"])
     lost = send("old", "NEXT 2\nNEXT 3\nNEXT 4")
     power_loss()
     start([])
@@ -221,16 +240,9 @@ test "when two printers call in at once, only one can go on" {
 
 // ## Jams
 
-// Takes the first `count` sides since the last jam.
-fn take_sides(connection: Str, count: Size) {
-  for step in 1..=count {
-    expect send(connection, "NEXT {step}").starts_with("SIDE {step} ")
-  }
-}
-
 test "a jam in a stapled booklet restarts its set, and the printer gets the sides that were listed" {
   with_server(() => {
-    _ = send("printer", "SUBMIT zine 8 3 booklet stapled\nHELLO 6 2")
+    send_all("printer", ["SUBMIT zine 8 3 booklet stapled", "HELLO 6 2"])
     take_sides("printer", 9)
     play(
       "printer",
@@ -253,8 +265,7 @@ test "a jam in a stapled booklet restarts its set, and the printer gets the side
         """,
     )
 
-    listed =
-      send("operator", "RECOVERY").lines().filter(line => line.starts_with("SIDE")).join("\n")
+    listed = listed_sides(send("operator", "RECOVERY"))
     expect send("printer", "CLEARED") == "OK"
     expect send("printer", List.filled_by(6, i => "NEXT {i + 1}").join("\n")) == listed
     expect send("printer", "NEXT 7") == "SIDE 7 sheet=6 job=zine copy=3/3 leaf=2/2 front=6,3"
@@ -263,9 +274,9 @@ test "a jam in a stapled booklet restarts its set, and the printer gets the side
 
 test "a jam during a restart still owes the sheets of the jam before it" {
   with_server(() => {
-    _ = send("printer", "SUBMIT a 12 1 two-sided\nHELLO 4 3")
+    send_all("printer", ["SUBMIT a 12 1 two-sided", "HELLO 4 3"])
     take_sides("printer", 3)
-    _ = send("printer", "JAM 0\nCLEARED")
+    send_all("printer", ["JAM 0", "CLEARED"])
     redone = each(0, 1)
     take_sides("printer", redone)
 
@@ -288,9 +299,15 @@ test "a jam during a restart still owes the sheets of the jam before it" {
 
 test "sheets that were discarded from the tray don't count towards the next jam's top" {
   with_server(() => {
-    _ = send("printer", "SUBMIT memo 3 1 one-sided stapled\nHELLO 3 2\nNEXT 1\nNEXT 2\nACK 2")
+    send_all("printer", [
+      "SUBMIT memo 3 1 one-sided stapled",
+      "HELLO 3 2",
+      "NEXT 1",
+      "NEXT 2",
+      "ACK 2",
+    ])
     expect send("printer", "JAM 2").contains("\nDISCARD tray sheets=1-2 spoiled-set\n")
-    _ = send("printer", "CLEARED\nNEXT 1")
+    send_all("printer", ["CLEARED", "NEXT 1"])
     expect send("printer", "JAM 2") == "ERR impossible"
     expect send("printer", "JAM 0").contains("\nDISCARD path sheets=1-1 unacknowledged\n")
   })
@@ -298,7 +315,7 @@ test "sheets that were discarded from the tray don't count towards the next jam'
 
 test "nothing moves during a jam, and its instructions outlast a power failure" {
   with_server(() => {
-    _ = send("before", "SUBMIT memo 3 1 one-sided\nHELLO 3 2\nNEXT 1\nNEXT 2\nACK 1")
+    send_all("before", ["SUBMIT memo 3 1 one-sided", "HELLO 3 2", "NEXT 1", "NEXT 2", "ACK 1"])
     instructions = send("before", "JAM 1")
     expect instructions.starts_with("RECOVERY keep=1\nDISCARD path sheets=2-2 unacknowledged\n")
 
@@ -333,7 +350,13 @@ test "nothing moves during a jam, and its instructions outlast a power failure" 
 
 test "a jam with no paper moving costs only an unfinished stapled set" {
   with_server(() => {
-    _ = send("printer", "SUBMIT memo 2 2 one-sided stapled\nHELLO 3 2\nNEXT 1\nNEXT 2\nACK 2")
+    send_all("printer", [
+      "SUBMIT memo 2 2 one-sided stapled",
+      "HELLO 3 2",
+      "NEXT 1",
+      "NEXT 2",
+      "ACK 2",
+    ])
     play(
       "printer",
       """
@@ -361,8 +384,8 @@ test "a jam with no paper moving costs only an unfinished stapled set" {
 
 test "damage can be reported in a finished job, until that job is collected" {
   with_server(() => {
-    _ = send("printer", "SUBMIT a 2 1 one-sided\nSUBMIT b 2 1 one-sided\nSUBMIT c 1 1 one-sided")
-    _ = send("printer", "HELLO 5 2")
+    send_all("printer", ["SUBMIT a 2 1 one-sided", "SUBMIT b 2 1 one-sided"])
+    send_all("printer", ["SUBMIT c 1 1 one-sided", "HELLO 5 2"])
     take_sides("printer", 5)
     play(
       "printer",
@@ -404,7 +427,7 @@ test "damage can be reported in a finished job, until that job is collected" {
 
 test "a queued job is removed for good, the next moves up, and its name is free" {
   with_server(() => {
-    _ = send("before", "SUBMIT a 3 1 one-sided\nSUBMIT b 40 5000 two-sided")
+    send_all("before", ["SUBMIT a 3 1 one-sided", "SUBMIT b 40 5000 two-sided"])
     expect send("before", "SUBMIT c 8 1 booklet stapled") == "OK sheets=100004-100005"
     expect send("before", "CANCEL b") == "OK removed"
     expect send("before", "CANCEL b") == "ERR missing"
@@ -430,7 +453,7 @@ test "a queued job is removed for good, the next moves up, and its name is free"
 
 test "a cancel finishes the copy that has begun, and a repeated SUBMIT restores nothing" {
   with_server(() => {
-    _ = send("printer", "SUBMIT a 6 5 two-sided stapled\nSUBMIT b 1 1 one-sided\nHELLO 4 2")
+    send_all("printer", ["SUBMIT a 6 5 two-sided stapled", "SUBMIT b 1 1 one-sided", "HELLO 4 2"])
     take_sides("printer", 2)
     play(
       "printer",
@@ -472,7 +495,7 @@ test "a cancel finishes the copy that has begun, and a repeated SUBMIT restores 
 
 test "a set that's cut short has no staple, and for jams it ends where it was cut" {
   with_server(() => {
-    _ = send("printer", "SUBMIT a 6 5 two-sided stapled\nSUBMIT b 2 1 two-sided\nHELLO 4 2")
+    send_all("printer", ["SUBMIT a 6 5 two-sided stapled", "SUBMIT b 2 1 two-sided", "HELLO 4 2"])
     take_sides("printer", 2)
     play(
       "printer",
@@ -525,7 +548,7 @@ test "a set that's cut short has no staple, and for jams it ends where it was cu
 
 test "a cancel during a jam doesn't change its instructions" {
   with_server(() => {
-    _ = send("printer", "SUBMIT a 2 3 one-sided stapled\nSUBMIT b 1 1 one-sided\nHELLO 4 2")
+    send_all("printer", ["SUBMIT a 2 3 one-sided stapled", "SUBMIT b 1 1 one-sided", "HELLO 4 2"])
     take_sides("printer", 3)
     expect send("printer", "ACK 1") == "OK"
     instructions = send("printer", "JAM 1")
@@ -535,8 +558,7 @@ test "a cancel during a jam doesn't change its instructions" {
     expect send("ann", "CANCEL a") == "OK sheets=1-4"
     expect send("ann", "RECOVERY") == instructions
     expect send("printer", "CLEARED") == "OK"
-    expect send("printer", "NEXT 1\nNEXT 2\nNEXT 3")
-      == instructions.lines().filter(line => line.starts_with("SIDE")).join("\n")
+    expect send("printer", "NEXT 1\nNEXT 2\nNEXT 3") == listed_sides(instructions)
     expect send("printer", "NEXT 4") == "SIDE 4 sheet=4 job=a copy=2/3 leaf=2/2 only=2 staple"
     expect send("printer", "ACK 4") == "OK"
     expect send("printer", "NEXT 5") == "SIDE 5 sheet=5 job=b copy=1/1 leaf=1/1 only=1"
@@ -545,9 +567,9 @@ test "a cancel during a jam doesn't change its instructions" {
 
 test "a cancel keeps the sheets that a jam discarded" {
   with_server(() => {
-    _ = send("printer", "SUBMIT a 1 1 one-sided\nSUBMIT b 5 1 one-sided\nHELLO 4 2")
+    send_all("printer", ["SUBMIT a 1 1 one-sided", "SUBMIT b 5 1 one-sided", "HELLO 4 2"])
     take_sides("printer", 3)
-    _ = send("printer", "JAM 0\nCLEARED")
+    send_all("printer", ["JAM 0", "CLEARED"])
     play(
       "ann",
       """
@@ -581,8 +603,8 @@ test "a name that's missing or malformed is refused, and the connection stays op
 
 test "a rushed job goes to the front for good, until a later rush goes ahead of it" {
   with_server(() => {
-    _ = send("before", "SUBMIT a 3 1 one-sided\nSUBMIT b 40 5 two-sided")
-    _ = send("before", "SUBMIT c 8 1 booklet stapled\nSUBMIT d 1 1 one-sided")
+    send_all("before", ["SUBMIT a 3 1 one-sided", "SUBMIT b 40 5 two-sided"])
+    send_all("before", ["SUBMIT c 8 1 booklet stapled", "SUBMIT d 1 1 one-sided"])
     for _ in 0..2 { expect send("before", "RUSH c") == "OK sheets=1-2" }
     kill()
     start([])
@@ -616,8 +638,8 @@ test "a rushed job goes to the front for good, until a later rush goes ahead of 
 
 test "a rushed job's sides are interleaved with those of the job that's printing" {
   with_server(() => {
-    _ = send("ann", "SUBMIT a 4 1 two-sided stapled\nSUBMIT b 5 1 one-sided")
-    _ = send("printer", "SUBMIT c 2 1 two-sided\nHELLO 4 2\nNEXT 1")
+    send_all("ann", ["SUBMIT a 4 1 two-sided stapled", "SUBMIT b 5 1 one-sided"])
+    send_all("printer", ["SUBMIT c 2 1 two-sided", "HELLO 4 2", "NEXT 1"])
     expect send("ann", "RUSH c") == "OK sheets=3-3"
     play(
       "printer",
@@ -641,8 +663,8 @@ test "a rushed job's sides are interleaved with those of the job that's printing
 
 test "a rushed job waits for all the copies of the job that's printing, unless they're canceled" {
   with_server(() => {
-    _ = send("ann", "SUBMIT a 2 50 one-sided stapled\nSUBMIT b 3 1 one-sided")
-    _ = send("printer", "SUBMIT c 1 1 one-sided\nHELLO 4 2\nNEXT 1")
+    send_all("ann", ["SUBMIT a 2 50 one-sided stapled", "SUBMIT b 3 1 one-sided"])
+    send_all("printer", ["SUBMIT c 1 1 one-sided", "HELLO 4 2", "NEXT 1"])
     play(
       "ann",
       """
@@ -662,8 +684,8 @@ test "a rushed job waits for all the copies of the job that's printing, unless t
 
 test "a rushed job follows the sheets that were collected, and can't be rushed once it's begun" {
   with_server(() => {
-    _ = send("printer", "SUBMIT a 1 1 one-sided\nSUBMIT b 2 1 one-sided\nSUBMIT c 1 1 one-sided")
-    _ = send("printer", "HELLO 4 2\nNEXT 1\nACK 1\nCOLLECT 1")
+    send_all("printer", ["SUBMIT a 1 1 one-sided", "SUBMIT b 2 1 one-sided"])
+    send_all("printer", ["SUBMIT c 1 1 one-sided", "HELLO 4 2", "NEXT 1", "ACK 1", "COLLECT 1"])
     play(
       "printer",
       """
@@ -691,8 +713,8 @@ test "a rushed job follows the sheets that were collected, and can't be rushed o
 
 test "a rush during a jam or its restart passes no job that has discards to redo" {
   with_server(() => {
-    _ = send("ann", "SUBMIT a 1 1 one-sided\nSUBMIT b 1 1 one-sided\nSUBMIT c 2 1 one-sided")
-    _ = send("printer", "SUBMIT d 1 1 one-sided\nSUBMIT e 1 1 one-sided\nHELLO 4 2")
+    send_all("ann", ["SUBMIT a 1 1 one-sided", "SUBMIT b 1 1 one-sided", "SUBMIT c 2 1 one-sided"])
+    send_all("printer", ["SUBMIT d 1 1 one-sided", "SUBMIT e 1 1 one-sided", "HELLO 4 2"])
     take_sides("printer", 3)
     expect send("printer", "ACK 1") == "OK"
     instructions = send("printer", "JAM 1")
@@ -701,7 +723,7 @@ test "a rush during a jam or its restart passes no job that has discards to redo
     // Sheet `fed` is in c during the jam, and after each of these it's in a, no job, b and c.
     restart = ["CLEARED", "COLLECT 1", "NEXT 1", "NEXT 2"]
     done = each(0..=4)
-    for request in restart[..done] { expect not send("printer", request).starts_with("ERR") }
+    send_all("printer", restart[..done])
     expect send("ann", "RUSH c") == "ERR busy"
     expect send("ann", "RUSH e") == "OK sheets=5-5"
     if done == 0 {
@@ -709,8 +731,7 @@ test "a rush during a jam or its restart passes no job that has discards to redo
       expect send("printer", "CLEARED") == "OK"
     }
 
-    expect send("printer", "NEXT 1\nNEXT 2")
-      == instructions.lines().filter(line => line.starts_with("SIDE")).join("\n")
+    expect send("printer", "NEXT 1\nNEXT 2") == listed_sides(instructions)
     expect send("printer", "NEXT 3") == "SIDE 3 sheet=4 job=c copy=1/1 leaf=2/2 only=2"
     expect send("printer", "NEXT 4") == "SIDE 4 sheet=5 job=e copy=1/1 leaf=1/1 only=1"
   })
@@ -739,7 +760,7 @@ fn send_through_faults(request: Str) -> Text {
 
 // Sheet 1 is in the tray, and sheets 2 and 3 have only their fronts.
 fn begin_report() {
-  _ = send("printer", "SUBMIT report 6 1 two-sided\nHELLO 3 2")
+  send_all("printer", ["SUBMIT report 6 1 two-sided", "HELLO 3 2"])
   take_sides("printer", 4)
   expect send("printer", "ACK 1") == "OK"
 }
@@ -761,7 +782,7 @@ test "whatever fails, no side is skipped or sent twice" {
 
 test "whatever fails, a printer that asked for several sides at once can go on from its last" {
   with_server(() => {
-    _ = send("printer", "SUBMIT report 4 1 two-sided\nHELLO 3 2")
+    send_all("printer", ["SUBMIT report 4 1 two-sided", "HELLO 3 2"])
     received = simulate(() => send_together("printer", ["NEXT 1", "NEXT 2", "NEXT 3"]))
     var sides = received.lines().filter(line => line != "ERR down").map(line => "{line}")
 
@@ -820,7 +841,7 @@ test "whatever fails, a job that two connections send at once is saved before ei
 
 test "whatever fails, a job is shortened once, and the next moves up once" {
   with_server(() => {
-    _ = send("printer", "SUBMIT a 2 3 one-sided\nSUBMIT b 1 1 one-sided\nHELLO 3 2\nNEXT 1")
+    send_all("printer", ["SUBMIT a 2 3 one-sided", "SUBMIT b 1 1 one-sided", "HELLO 3 2", "NEXT 1"])
     expect send_through_faults("CANCEL a") == "OK sheets=1-2"
     expect send("again", "JOB b") == "JOB b 1 1 one-sided sheets=3-3 queued"
   })
@@ -828,7 +849,7 @@ test "whatever fails, a job is shortened once, and the next moves up once" {
 
 test "whatever fails, a job that two connections remove at once is gone before either is told so" {
   with_server(() => {
-    _ = send("ann", "SUBMIT a 3 1 one-sided\nSUBMIT b 1 1 one-sided")
+    send_all("ann", ["SUBMIT a 3 1 one-sided", "SUBMIT b 1 1 one-sided"])
     queued = send("ann", "JOBS")
     replies = simulate(() => tasks.map_index(2, i => send("client-{i}", "CANCEL a")))
     expect replies.all(reply => reply is "" | "ERR down" | "OK removed" | "ERR missing")
@@ -845,7 +866,7 @@ test "whatever fails, a job that two connections remove at once is gone before e
 
 test "when a job is canceled just as it's begun, it's removed only if the printer didn't get it" {
   with_server(() => {
-    _ = send("printer", "SUBMIT a 2 3 one-sided\nSUBMIT b 1 1 one-sided\nHELLO 3 2")
+    send_all("printer", ["SUBMIT a 2 3 one-sided", "SUBMIT b 1 1 one-sided", "HELLO 3 2"])
     (cancel, side) = simulate(
       only: [],
       () => tasks.all(() => send("ann", "CANCEL a"), () => send("printer", "NEXT 1")),
@@ -857,7 +878,7 @@ test "when a job is canceled just as it's begun, it's removed only if the printe
 
 test "whatever fails, a rush is saved whole before it's answered, or not at all" {
   with_server(() => {
-    _ = send("ann", "SUBMIT a 3 1 one-sided\nSUBMIT b 1 1 one-sided")
+    send_all("ann", ["SUBMIT a 3 1 one-sided", "SUBMIT b 1 1 one-sided"])
     queued = send("ann", "JOBS")
     replies = simulate(() => tasks.map_index(2, i => send("client-{i}", "RUSH b")))
     expect replies.all(reply => reply is "" | "ERR down" | "OK sheets=1-1")
@@ -872,7 +893,7 @@ test "whatever fails, a rush is saved whole before it's answered, or not at all"
 
 test "when two jobs are rushed at once, each goes to the front in its turn" {
   with_server(() => {
-    _ = send("ann", "SUBMIT a 3 1 one-sided\nSUBMIT b 2 1 one-sided\nSUBMIT c 1 1 one-sided")
+    send_all("ann", ["SUBMIT a 3 1 one-sided", "SUBMIT b 2 1 one-sided", "SUBMIT c 1 1 one-sided"])
     replies =
       simulate(only: [], () => tasks.all(() => send("ann", "RUSH b"), () => send("bob", "RUSH c")))
     expect replies == ("OK sheets=1-2", "OK sheets=1-1")
@@ -884,7 +905,7 @@ test "when two jobs are rushed at once, each goes to the front in its turn" {
 
 test "when a job is rushed just as another is begun, it's first only if the printer got it first" {
   with_server(() => {
-    _ = send("printer", "SUBMIT a 2 1 one-sided\nSUBMIT b 1 1 one-sided\nHELLO 3 2")
+    send_all("printer", ["SUBMIT a 2 1 one-sided", "SUBMIT b 1 1 one-sided", "HELLO 3 2"])
     (rush, side) = simulate(
       only: [],
       () => tasks.all(() => send("ann", "RUSH b"), () => send("printer", "NEXT 1")),
@@ -896,7 +917,7 @@ test "when a job is rushed just as another is begun, it's first only if the prin
 
 test "when a job is collected just as its damage is reported, only one of the two is accepted" {
   with_server(() => {
-    _ = send("printer", "SUBMIT note 1 1 one-sided\nHELLO 3 2\nNEXT 1\nACK 1")
+    send_all("printer", ["SUBMIT note 1 1 one-sided", "HELLO 3 2", "NEXT 1", "ACK 1"])
     (collection, jam) = simulate(
       only: [],
       () => tasks.all(() => send("ann", "COLLECT 1"), () => send("printer", "JAM 1 damaged 1")),
@@ -930,13 +951,6 @@ test "a shutdown doesn't wait for an idle client" {
 }
 
 // ## Repeated and late requests
-
-// Sends requests that set a test up, none of which may be refused.
-fn send_all(connection: Str, requests: [Str]) {
-  for request in requests {
-    expect send(connection, request).cut(' ').0 is "OK" | "STATUS" | "SIDE" | "RECOVERY"
-  }
-}
 
 test "a repeated CLEARED doesn't clear the jam that was reported after it" {
   with_server(() => {

@@ -1,3 +1,5 @@
+import ./state { one_sheet }
+
 // The lines for the jobs from j`first` to j`last`, which have one sheet each, once j1 is removed.
 fn listing(first: Int, last: Int) -> Text {
   lines = List.filled_by(last - first + 1, at => {
@@ -6,10 +8,6 @@ fn listing(first: Int, last: Int) -> Text {
   })
 
   lines.join("\n")
-}
-
-fn one_sheet(name: Name) -> Ticket {
-  Ticket { name, pages: 1, copies: 1, layout: :one_sided, is_stapled: false }
 }
 
 test "a cancel makes room in a full spool, which is listed 1,000 jobs at a time" {

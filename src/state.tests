@@ -1,7 +1,7 @@
 import ./path { Shape }
 import ./recovery { Report }
 
-fn one_sheet(name: Name) -> Ticket {
+pub fn one_sheet(name: Name) -> Ticket {
   Ticket { name, pages: 1, copies: 1, layout: :one_sided, is_stapled: false }
 }
 
