@@ -1,27 +1,24 @@
 // These tests run the real main on a simulated network, disk and clock.
-import random
 import tasks
-import server/scenarios {
-  checkpoint, kill, power_loss, send_sigterm, set_disk_fault, start, write_bytes,
-}
+import server/scenarios { kill, power_loss, set_disk_fault, start, write_bytes }
 
 with scenarios
 
-fn with_server(scenario: fn()) {
+pub fn with_server(scenario: fn()) {
   scenarios.run(main, settings: ["--listen", "127.0.0.1:8090"], scenario)
 }
 
 // Sends a request on the named connection, which stays open. Returns the reply, which is empty if
 // there wasn't one.
-fn send(connection: Str, request: Str) -> Text {
+pub fn send(connection: Str, request: Str) -> Text {
   write_bytes(connection, "{request}\n", 10s).bytes().utf8_lossy().trim_end()
 }
 
 // Opens the named connection, and sends nothing on it.
-fn connect(connection: Str) { _ = write_bytes(connection, "", 100ms) }
+pub fn connect(connection: Str) { _ = write_bytes(connection, "", 100ms) }
 
 // Unlike `send`, this waits through a pause, until each request has a line or the connection ends.
-fn send_together(connection: Str, requests: [Str]) -> Text {
+pub fn send_together(connection: Str, requests: [Str]) -> Text {
   replies = scenarios.write_bytes_until(
     connection,
     "{requests.join("\n")}\n",
@@ -32,7 +29,7 @@ fn send_together(connection: Str, requests: [Str]) -> Text {
 }
 
 // Plays a conversation, in which "> " begins a request and the lines after it are the reply.
-fn play(connection: Str, conversation: Str) {
+pub fn play(connection: Str, conversation: Str) {
   for exchange in "\n{conversation}".split_text("\n> ").list()[1..] {
     (request, reply) = exchange.cut('\n')
     expect (request, some(send(connection, request)[..])) == (request, reply)
@@ -40,21 +37,21 @@ fn play(connection: Str, conversation: Str) {
 }
 
 // Sends requests that set a test up, none of which may be refused.
-fn send_all(connection: Str, requests: [Str]) {
+pub fn send_all(connection: Str, requests: [Str]) {
   for request in requests {
     expect send(connection, request).cut(' ').0 is "OK" | "STATUS" | "SIDE" | "RECOVERY"
   }
 }
 
 // Takes the first `count` sides since the last jam.
-fn take_sides(connection: Str, count: Size) {
+pub fn take_sides(connection: Str, count: Size) {
   for step in 1..=count {
     expect send(connection, "NEXT {step}").starts_with("SIDE {step} ")
   }
 }
 
 // The restart sequence in a jam's instructions.
-fn listed_sides(instructions: Str) -> Text {
+pub fn listed_sides(instructions: Str) -> Text {
   instructions.lines().filter(line => line.starts_with("SIDE")).join("\n")
 }
 
@@ -189,53 +186,6 @@ test "the printer takes interleaved sides, across jobs, and no more than it hold
         """,
     )
   )
-}
-
-test "a printer that lost a reply calls in again and gets the same side, and its old call is over" {
-  with_server(() => {
-    send_all("old", ["SUBMIT memo 3 1 one-sided", "HELLO 3 2", "NEXT 1", "NEXT 2"])
-    play(
-      "new",
-      """
-        > HELLO 4 2
-        ERR busy
-        > HELLO 3 2
-        STATUS running collected=0 stacked=0 fed=2 requested=3 next=3 shape=3,2
-        > NEXT 2
-        SIDE 2 sheet=2 job=memo copy=1/1 leaf=2/3 only=2
-        > NEXT 1
-        SIDE 1 sheet=1 job=memo copy=1/1 leaf=1/3 only=1
-        > NEXT 4
-        ERR step
-        > ACK 2
-        OK
-        > NEXT 2
-        ERR step
-        """,
-    )
-    expect send("old", each("NEXT 3", "ACK 1")) == "ERR replaced"
-  })
-}
-
-test "a printer that lost several replies gets the same sides again, even after a power failure" {
-  with_server(() => {
-    send_all("old", ["SUBMIT report 6 1 two-sided", "HELLO 3 2", "NEXT 1"])
-    lost = send("old", "NEXT 2\nNEXT 3\nNEXT 4")
-    power_loss()
-    start([])
-    expect send("new", "HELLO 3 2").contains(" next=5 ")
-    expect send("new", "NEXT 2\nNEXT 3\nNEXT 4") == lost
-  })
-}
-
-test "when two printers call in at once, only one can go on" {
-  with_server(() => {
-    expect send("ann", "SUBMIT memo 1 1 one-sided") == "OK sheets=1-1"
-    calls = simulate(only: [], () => tasks.map_index(2, i => send("printer-{i}", "HELLO 3 2")))
-    replies = tasks.map_index(2, i => send("printer-{i}", "NEXT 1"))
-    refusal = if calls.has("ERR replaced") { "ERR hello" } else { "ERR replaced" }
-    expect replies.sorted() == [refusal, "SIDE 1 sheet=1 job=memo copy=1/1 leaf=1/1 only=1"]
-  })
 }
 
 // ## Jams
@@ -588,14 +538,23 @@ test "a cancel keeps the sheets that a jam discarded" {
   })
 }
 
-test "a name that's missing or malformed is refused, and the connection stays open" {
+test "a job that was cut short is only reprinted under another name, or once it's collected" {
   with_server(() => {
-    for request in ["JOB x", "CANCEL x now"] { expect send("ann", request) == "ERR missing" }
-    for request in ["CANCEL", "CANCEL x later", "JOB", "JOBS 0", "JOBS x"] {
-      expect send("ann", request) == "ERR bad"
-    }
+    send_all("A", ["SUBMIT b 100 1 one-sided", "HELLO 4 2", "NEXT 1", "NEXT 2", "CANCEL b now"])
+    expect send("A", "SUBMIT b 100 1 one-sided") == "ERR canceled"
+    expect send("A", "SUBMIT b 99 1 one-sided") == "ERR exists"
+    expect send("A", "SUBMIT b2 100 1 one-sided") == "OK sheets=3-102"
+    send_all("A", ["ACK 2", "COLLECT 2"])
+    expect send("A", "SUBMIT b 100 1 one-sided") == "OK sheets=103-202"
+  })
+}
 
-    expect send("ann", "JOBS") == "END"
+test "a SUBMIT can still be repeated after a cancel that took nothing" {
+  with_server(() => {
+    send_all("A", ["SUBMIT a 3 1 one-sided", "HELLO 4 2", "NEXT 1"])
+    expect send("A", "CANCEL a") == "OK sheets=1-3"
+    expect send("A", "JOB a") == "JOB a 3 1 one-sided sheets=1-3 printing"
+    expect send("A", "SUBMIT a 3 1 one-sided") == "OK sheets=1-3"
   })
 }
 
@@ -734,14 +693,6 @@ test "a rush during a jam or its restart passes no job that has discards to redo
     expect send("printer", "NEXT 1\nNEXT 2") == listed_sides(instructions)
     expect send("printer", "NEXT 3") == "SIDE 3 sheet=4 job=c copy=1/1 leaf=2/2 only=2"
     expect send("printer", "NEXT 4") == "SIDE 4 sheet=5 job=e copy=1/1 leaf=1/1 only=1"
-  })
-}
-
-test "a rush of a name that's missing or malformed is refused, and the connection stays open" {
-  with_server(() => {
-    expect send("ann", "RUSH x") == "ERR missing"
-    for request in ["RUSH", "RUSH x now", "RUSH a/b"] { expect send("ann", request) == "ERR bad" }
-    expect send("ann", "JOBS") == "END"
   })
 }
 
@@ -924,309 +875,5 @@ test "when a job is collected just as its damage is reported, only one of the tw
     )
     expect (collection == "OK" and jam == "ERR missing")
       or (collection == "ERR jammed" and jam.starts_with("RECOVERY keep=0\n"))
-  })
-}
-
-// ## Connections
-
-test "a line that isn't a command closes the connection, and the lines after it aren't run" {
-  with_server(() => {
-    line = each("PRINT it", "SUBMIT {"a".repeat(300)}")
-    reply = write_bytes("stranger", "{line}\nSUBMIT memo 3 1 one-sided\n", 1s)
-    expect reply.bytes() == "ERR unknown\n"
-    expect reply.is_closed()
-    expect send("ann", "SUBMIT note 0 1 one-sided") == "ERR bad"
-    expect send("ann", "SUBMIT note 1 1 one-sided") == "OK sheets=1-1"
-  })
-}
-
-test "a shutdown doesn't wait for an idle client" {
-  with_server(() => {
-    expect send("ann", "SUBMIT note 1 1 one-sided") == "OK sheets=1-1"
-    since = checkpoint()
-    send_sigterm()
-    expect since.exit_codes() == [0]
-    expect checkpoint().at - since.at < 1000
-  })
-}
-
-// ## Repeated and late requests
-
-test "a repeated CLEARED doesn't clear the jam that was reported after it" {
-  with_server(() => {
-    send_all("A", ["SUBMIT a 3 1 one-sided stapled", "SUBMIT b 1 1 one-sided", "HELLO 4 2"])
-    take_sides("A", 4)
-    send_all("A", ["ACK 3", "JAM 3", "CLEARED", "JAM 3 damaged 3"])
-    if each(false, true) {
-      kill()
-      start([])
-    }
-
-    play(
-      "B",
-      """
-        > HELLO 4 2
-        STATUS jammed collected=0 stacked=3 fed=3 requested=4 next=1 shape=4,2
-        > CLEARED
-        ERR unread
-        > JAM 3 damaged 3
-        RECOVERY keep=0
-        DISCARD tray sheets=1-2 spoiled-set
-        DISCARD tray sheets=3-3 damaged
-        RESEND sheets=1-4
-        SIDE 1 sheet=1 job=a copy=1/1 leaf=1/3 only=1
-        SIDE 2 sheet=2 job=a copy=1/1 leaf=2/3 only=2
-        SIDE 3 sheet=3 job=a copy=1/1 leaf=3/3 only=3 staple
-        SIDE 4 sheet=4 job=b copy=1/1 leaf=1/1 only=1
-        END
-        > CLEARED
-        OK
-        > CLEARED
-        OK
-        """,
-    )
-  })
-}
-
-test "a printer that calls in during a jam has to ask for the instructions before it clears it" {
-  with_server(() => {
-    send_all("A", ["SUBMIT a 2 1 one-sided stapled", "HELLO 4 2", "NEXT 1", "ACK 1"])
-    instructions = send("A", "JAM 1")
-    expect instructions.starts_with("RECOVERY keep=0\n")
-
-    expect send("B", "CLEARED") == "ERR hello"
-    send_all("B", ["HELLO 4 2"])
-    expect send("B", "CLEARED") == "ERR unread"
-    expect send("A", "RECOVERY") == instructions
-    expect send("A", "CLEARED") == "ERR replaced"
-    expect send("B", "JAM 1 damaged 1") == "ERR jammed"
-    expect send("B", "CLEARED") == "ERR unread"
-    send_all("B", ["RECOVERY", "HELLO 4 2"])
-    expect send("B", "CLEARED") == "ERR unread"
-    expect send("B", "RECOVERY") == instructions
-    expect send("B", "CLEARED") == "OK"
-
-    send_all("C", ["HELLO 4 2"])
-    expect send("C", "CLEARED") == "OK"
-  })
-}
-
-test "one jam's instructions don't count for another that looks the same" {
-  with_server(() => {
-    send_all("A", ["SUBMIT a 1 1 one-sided", "HELLO 4 2", "NEXT 1", "JAM 0"])
-    send_all("B", ["RECOVERY"])
-    send_all("A", ["CLEARED", "NEXT 1", "JAM 0"])
-    send_all("B", ["HELLO 4 2"])
-    expect send("B", "CLEARED") == "ERR unread"
-    expect send("B", "STATUS")
-      == "STATUS jammed collected=0 stacked=0 fed=1 requested=1 next=2 shape=4,2"
-  })
-}
-
-test "a late HELLO and ACK from an abandoned connection change nothing" {
-  with_server(() => {
-    send_all("A", ["SUBMIT a 2 1 one-sided stapled", "HELLO 4 2", "NEXT 1", "ACK 1"])
-    connect("B")
-    send_all("C", ["HELLO 4 2", "ACK 1", "JAM 1", "CLEARED", "NEXT 1"])
-    expect send("B", "HELLO 4 2\nACK 1") == "ERR replaced\nERR hello"
-    play(
-      "C",
-      """
-        > JAM 0
-        RECOVERY keep=0
-        DISCARD path sheets=1-1 unacknowledged
-        RESEND sheets=1-1
-        SIDE 1 sheet=1 job=a copy=1/1 leaf=1/2 only=1
-        END
-        """,
-    )
-  })
-}
-
-test "an older connection can't call in again, but a newer one can, even after a restart" {
-  with_server(() => {
-    send_all("A", ["HELLO 4 2"])
-    send_all("B", ["HELLO 4 2", "SUBMIT a 2 1 one-sided", "NEXT 1"])
-    scenarios.close("B")
-    for request in ["HELLO 4 2", "HELLO 8 3", "NEXT 2"] {
-      expect send("A", request) == "ERR replaced"
-    }
-
-    expect send("A", "HELLO 2 3") == "ERR bad"
-    expect send("A", "SUBMIT b 1 1 one-sided") == "OK sheets=3-3"
-
-    status = "STATUS running collected=0 stacked=0 fed=1 requested=3 next=2 shape=4,2"
-    for _ in 0..2 { expect send("C", "HELLO 4 2") == status }
-    kill()
-    start([])
-    expect send("D", "HELLO 4 2") == status
-  })
-}
-
-test "a HELLO that's refused doesn't shut out an older connection" {
-  with_server(() => {
-    send_all("A", ["SUBMIT a 2 1 one-sided", "HELLO 4 2", "NEXT 1"])
-    connect("B")
-    expect send("C", "HELLO 8 3") == "ERR busy"
-    send_all("B", ["HELLO 4 2"])
-    expect send("B", "ACK 1") == "OK"
-  })
-}
-
-test "when several connections call in at once, the newest ends up as the printer" {
-  with_server(() => {
-    for i in 0..3 { connect("printer-{i}") }
-    calls = simulate(only: [], () => tasks.map_index(3, i => send("printer-{i}", "HELLO 4 2")))
-    expect calls[2].starts_with("STATUS running ")
-    expect send("printer-2", "NEXT 1") == "IDLE"
-    for i in 0..2 {
-      reply = send("printer-{i}", "NEXT 1")
-      expect (calls[i] == calls[2] and reply == "ERR replaced")
-        or (calls[i] == "ERR replaced" and reply == "ERR hello")
-    }
-  })
-}
-
-test "a job that was cut short is only reprinted under another name, or once it's collected" {
-  with_server(() => {
-    send_all("A", ["SUBMIT b 100 1 one-sided", "HELLO 4 2", "NEXT 1", "NEXT 2", "CANCEL b now"])
-    expect send("A", "SUBMIT b 100 1 one-sided") == "ERR canceled"
-    expect send("A", "SUBMIT b 99 1 one-sided") == "ERR exists"
-    expect send("A", "SUBMIT b2 100 1 one-sided") == "OK sheets=3-102"
-    send_all("A", ["ACK 2", "COLLECT 2"])
-    expect send("A", "SUBMIT b 100 1 one-sided") == "OK sheets=103-202"
-  })
-}
-
-test "a SUBMIT can still be repeated after a cancel that took nothing" {
-  with_server(() => {
-    send_all("A", ["SUBMIT a 3 1 one-sided", "HELLO 4 2", "NEXT 1"])
-    expect send("A", "CANCEL a") == "OK sheets=1-3"
-    expect send("A", "JOB a") == "JOB a 3 1 one-sided sheets=1-3 printing"
-    expect send("A", "SUBMIT a 3 1 one-sided") == "OK sheets=1-3"
-  })
-}
-
-// ## A model of the connections
-// The spool has one sheet, which is begun and never acknowledged, so all its jams look the same.
-
-table Ask   | line: Str {
-  hello     | "HELLO 4 2"
-  reshape   | "HELLO 8 3"
-  recovery  | "RECOVERY"
-  next      | "NEXT 1"
-  jam       | "JAM 0"
-  false_jam | "JAM 2"
-  false_ack | "ACK 2"
-  cleared   | "CLEARED"
-}
-
-// `age` counts back from the newest open connection.
-type Move = open | close(age: Size) | restart | ask(age: Size, asks: List<Ask>)
-
-// Generated lists of moves are too short for the connections to get in each other's way.
-fn draw_move(edit rng: random.Rng) -> Move {
-  match rng.below(40) {
-    0 => :restart
-    1..=3 => :open
-    4..=5 => :close(rng.below(3))
-    6..=15 => :ask(1 + rng.below(2), [Ask.all[rng.below(Ask.all.size)]])
-    else => :ask(0, [Ask.all[rng.below(Ask.all.size)]])
-  }
-}
-
-// Connections are numbered in the order that they're opened.
-type Switchboard {
-  opened: Int = 0,
-  open: List<Int> = [],
-  callers: List<Int> = [],     // the connection of each HELLO that was accepted
-  informed: Set<Int> = Set(),  // those that got this jam's instructions since they last called in
-  is_jammed: Bool = false,
-  is_fed: Bool = false,
-}
-
-fn Switchboard.status(self) -> Text {
-  condition = if @is_jammed { "jammed" } else { "running" }
-  fed = if @is_fed { 1 } else { 0 }
-  "STATUS {condition} collected=0 stacked=0 fed={fed} requested=1 next={fed + 1} shape=4,2"
-}
-
-const only_side = "SIDE 1 sheet=1 job=a copy=1/1 leaf=1/1 only=1"
-
-fn Switchboard.instruct(edit self, connection: Int) -> Text {
-  @informed.add(connection)
-  discards = if @is_fed { "DISCARD path sheets=1-1 unacknowledged\n" } else { "" }
-  "RECOVERY keep=0\n{discards}RESEND sheets=1-1\n{only_side}\nEND"
-}
-
-fn Switchboard.answer(edit self, connection: Int, ask: Ask) -> Text {
-  match ask {
-    :recovery => if @is_jammed { @instruct(connection) } else { "ERR running" }
-    :hello | :reshape if @callers.any(caller => caller > connection) => "ERR replaced"
-    :reshape => if @is_jammed { "ERR jammed" } else { "ERR busy" }
-    :hello => {
-      @callers.push(connection)
-      @informed.swap_remove(connection)
-      @status()
-    }
-    _ if not @callers.has(connection) => "ERR hello"
-    _ if @callers.last() != connection => "ERR replaced"
-    :next | :false_jam | :false_ack if @is_jammed => "ERR jammed"
-    :false_jam => "ERR impossible"
-    :false_ack => "ERR unfinished"
-    :next => {
-      @is_fed = true
-      only_side
-    }
-    :jam => {
-      @is_jammed = true
-      @instruct(connection)
-    }
-    :cleared if not @is_jammed => if @is_fed { "ERR running" } else { "OK" }
-    :cleared if not @informed.has(connection) => "ERR unread"
-    :cleared => {
-      @is_jammed = false
-      @is_fed = false
-      @informed = Set()
-      "OK"
-    }
-  }
-}
-
-fn Switchboard.make(edit self, move: Move) {
-  match move {
-    :open => {
-      @opened += 1
-      @open.insert(0, @opened)
-      connect("{@opened}")
-    }
-    :close(age) => if age < @open.size { scenarios.close("{@open.remove(age)}") }
-    :restart => {
-      kill()
-      start([])
-      @open = []
-    }
-    :ask(age, asks) => {
-      while @open.size <= age { @make(:open) }
-      connection = @open[age]
-      for ask in asks {
-        expect send("{connection}", ask.line) == @answer(connection, ask)
-      }
-    }
-  }
-}
-
-test "whichever connections ask, only the right one acts, and a new one can always go on" (
-  seed: u64,
-) {
-  with_server(() => {
-    send_all("ann", ["SUBMIT a 1 1 one-sided"])
-    var board = Switchboard {}, rng = random.new(seed)
-    board.make(:ask(0, [:hello, :next]))
-    for _ in 0..500 { board.make(draw_move(edit rng)) }
-
-    board.make(:open)
-    board.make(:ask(0, [:hello, :cleared, :recovery, :cleared]))
-    expect send("{board.opened}", "NEXT 1") == only_side
   })
 }
