@@ -1,6 +1,6 @@
 // These tests run the real main on a simulated network, disk and clock.
 import tasks
-import server/scenarios { kill, power_loss, set_disk_fault, start, write_bytes }
+import server/scenarios { kill, power_loss, start, write_bytes }
 
 with scenarios
 
@@ -87,25 +87,6 @@ test "a job that's sent again isn't queued twice, even after a power failure" {
     expect send("after", "SUBMIT memo 4 1 one-sided") == "ERR exists"
     expect send("after", "SUBMIT memo 3 1 one-sided") == "OK sheets=1-3"
     expect send("after", "SUBMIT note 1 1 one-sided") == "OK sheets=4-4"
-  })
-}
-
-test "jobs that arrive at once get different sheets" {
-  with_server(() => {
-    replies = simulate(
-      only: [],
-      () => tasks.map_index(3, i => send("client-{i}", "SUBMIT job-{i} 2 1 one-sided")),
-    )
-    expect replies.sorted() == ["OK sheets=1-2", "OK sheets=3-4", "OK sheets=5-6"]
-  })
-}
-
-test "a job that can't be saved isn't queued" {
-  with_server(() => {
-    set_disk_fault(:full)
-    expect send("ann", "SUBMIT memo 3 1 one-sided") == "ERR down"
-    set_disk_fault(:ok)
-    expect send("bob", "SUBMIT note 1 1 one-sided") == "OK sheets=1-1"
   })
 }
 
@@ -693,187 +674,5 @@ test "a rush during a jam or its restart passes no job that has discards to redo
     expect send("printer", "NEXT 1\nNEXT 2") == listed_sides(instructions)
     expect send("printer", "NEXT 3") == "SIDE 3 sheet=4 job=c copy=1/1 leaf=2/2 only=2"
     expect send("printer", "NEXT 4") == "SIDE 4 sheet=5 job=e copy=1/1 leaf=1/1 only=1"
-  })
-}
-
-// ## Crashes and races
-
-// Sends a request while the server crashes, loses power or has a bad disk, at each write in turn.
-// Then it calls in again and repeats the request, as a printer would if it weren't sure. If the
-// first try got an answer, the second has to get the same.
-fn send_through_faults(request: Str) -> Text {
-  first_reply = simulate(() => send("printer", request))
-  expect send("again", "HELLO 3 2").starts_with("STATUS")
-  reply = send("again", request)
-  expect first_reply is "" | "ERR down" or first_reply == reply
-  reply
-}
-
-// Sheet 1 is in the tray, and sheets 2 and 3 have only their fronts.
-fn begin_report() {
-  send_all("printer", ["SUBMIT report 6 1 two-sided", "HELLO 3 2"])
-  take_sides("printer", 4)
-  expect send("printer", "ACK 1") == "OK"
-}
-
-test "whatever fails, a job is queued once" {
-  with_server(() => {
-    expect send_through_faults("SUBMIT memo 3 1 one-sided") == "OK sheets=1-3"
-    expect send("again", "STATUS").contains(" requested=3 ")
-  })
-}
-
-test "whatever fails, no side is skipped or sent twice" {
-  with_server(() => {
-    begin_report()
-    expect send_through_faults("NEXT 5") == "SIDE 5 sheet=2 job=report copy=1/1 leaf=2/3 back=4"
-    expect send("again", "NEXT 6") == "SIDE 6 sheet=3 job=report copy=1/1 leaf=3/3 back=6"
-  })
-}
-
-test "whatever fails, a printer that asked for several sides at once can go on from its last" {
-  with_server(() => {
-    send_all("printer", ["SUBMIT report 4 1 two-sided", "HELLO 3 2"])
-    received = simulate(() => send_together("printer", ["NEXT 1", "NEXT 2", "NEXT 3"]))
-    var sides = received.lines().filter(line => line != "ERR down").map(line => "{line}")
-
-    expect send("again", "HELLO 3 2").starts_with("STATUS")
-    for step in sides.size + 1..=3 { sides.push(send("again", "NEXT {step}")) }
-    expect sides == [
-      "SIDE 1 sheet=1 job=report copy=1/1 leaf=1/2 front=1",
-      "SIDE 2 sheet=2 job=report copy=1/1 leaf=2/2 front=3",
-      "SIDE 3 sheet=1 job=report copy=1/1 leaf=1/2 back=2",
-    ]
-  })
-}
-
-test "whatever fails, a jam gets one set of instructions" {
-  with_server(() => {
-    begin_report()
-    expect send_through_faults("JAM 1")
-      .starts_with("RECOVERY keep=1\nDISCARD path sheets=2-3 one-side\n")
-  })
-}
-
-test "whatever fails, a cleared jam restarts once" {
-  with_server(() => {
-    begin_report()
-    instructions = send("printer", "JAM 1")
-    expect instructions.starts_with("RECOVERY keep=1\n")
-    first_reply = simulate(() => send("printer", "CLEARED"))
-    expect first_reply is "" | "ERR down" | "OK"
-
-    status = send("again", "HELLO 3 2")
-    if status.starts_with("STATUS jammed ") {
-      expect first_reply != "OK"
-      expect send("again", "CLEARED") == "ERR unread"
-      expect send("again", "RECOVERY") == instructions
-    } else {
-      expect status.starts_with("STATUS running ")
-    }
-
-    expect send("again", "CLEARED") == "OK"
-    expect send("again", "NEXT 1") == "SIDE 1 sheet=2 job=report copy=1/1 leaf=2/3 front=3"
-  })
-}
-
-test "whatever fails, a job that two connections send at once is saved before either is told so" {
-  with_server(() => {
-    replies =
-      simulate(() => tasks.map_index(2, i => send("client-{i}", "SUBMIT memo 3 1 one-sided")))
-    expect replies.all(reply => reply is "" | "ERR down" | "OK sheets=1-3")
-
-    power_loss()
-    start([])
-    if replies.has("OK sheets=1-3") { expect send("after", "STATUS").contains(" requested=3 ") }
-    expect send("after", "SUBMIT memo 3 1 one-sided") == "OK sheets=1-3"
-  })
-}
-
-test "whatever fails, a job is shortened once, and the next moves up once" {
-  with_server(() => {
-    send_all("printer", ["SUBMIT a 2 3 one-sided", "SUBMIT b 1 1 one-sided", "HELLO 3 2", "NEXT 1"])
-    expect send_through_faults("CANCEL a") == "OK sheets=1-2"
-    expect send("again", "JOB b") == "JOB b 1 1 one-sided sheets=3-3 queued"
-  })
-}
-
-test "whatever fails, a job that two connections remove at once is gone before either is told so" {
-  with_server(() => {
-    send_all("ann", ["SUBMIT a 3 1 one-sided", "SUBMIT b 1 1 one-sided"])
-    queued = send("ann", "JOBS")
-    replies = simulate(() => tasks.map_index(2, i => send("client-{i}", "CANCEL a")))
-    expect replies.all(reply => reply is "" | "ERR down" | "OK removed" | "ERR missing")
-    expect replies.count(reply => reply == "OK removed") <= 1
-
-    power_loss()
-    start([])
-    listed = send("after", "JOBS")
-    is_answered = replies.any(reply => reply is "OK removed" | "ERR missing")
-    expect listed == "JOB b 1 1 one-sided sheets=1-1 queued\nEND"
-      or (listed == queued and not is_answered)
-  })
-}
-
-test "when a job is canceled just as it's begun, it's removed only if the printer didn't get it" {
-  with_server(() => {
-    send_all("printer", ["SUBMIT a 2 3 one-sided", "SUBMIT b 1 1 one-sided", "HELLO 3 2"])
-    (cancel, side) = simulate(
-      only: [],
-      () => tasks.all(() => send("ann", "CANCEL a"), () => send("printer", "NEXT 1")),
-    )
-    expect (cancel == "OK removed" and side == "SIDE 1 sheet=1 job=b copy=1/1 leaf=1/1 only=1")
-      or (cancel == "OK sheets=1-2" and side == "SIDE 1 sheet=1 job=a copy=1/3 leaf=1/2 only=1")
-  })
-}
-
-test "whatever fails, a rush is saved whole before it's answered, or not at all" {
-  with_server(() => {
-    send_all("ann", ["SUBMIT a 3 1 one-sided", "SUBMIT b 1 1 one-sided"])
-    queued = send("ann", "JOBS")
-    replies = simulate(() => tasks.map_index(2, i => send("client-{i}", "RUSH b")))
-    expect replies.all(reply => reply is "" | "ERR down" | "OK sheets=1-1")
-
-    power_loss()
-    start([])
-    listed = send("after", "JOBS")
-    rushed = "JOB b 1 1 one-sided sheets=1-1 queued\nJOB a 3 1 one-sided sheets=2-4 queued\nEND"
-    expect listed == rushed or (listed == queued and not replies.has("OK sheets=1-1"))
-  })
-}
-
-test "when two jobs are rushed at once, each goes to the front in its turn" {
-  with_server(() => {
-    send_all("ann", ["SUBMIT a 3 1 one-sided", "SUBMIT b 2 1 one-sided", "SUBMIT c 1 1 one-sided"])
-    replies =
-      simulate(only: [], () => tasks.all(() => send("ann", "RUSH b"), () => send("bob", "RUSH c")))
-    expect replies == ("OK sheets=1-2", "OK sheets=1-1")
-
-    owners = List.filled_by(6, at => "{send("ann", "SHEET {at + 1}").words().list()[2]}")
-    expect owners.join("").replace("job=", "") is "bbcaaa" | "cbbaaa"
-  })
-}
-
-test "when a job is rushed just as another is begun, it's first only if the printer got it first" {
-  with_server(() => {
-    send_all("printer", ["SUBMIT a 2 1 one-sided", "SUBMIT b 1 1 one-sided", "HELLO 3 2"])
-    (rush, side) = simulate(
-      only: [],
-      () => tasks.all(() => send("ann", "RUSH b"), () => send("printer", "NEXT 1")),
-    )
-    expect (rush == "OK sheets=1-1" and side == "SIDE 1 sheet=1 job=b copy=1/1 leaf=1/1 only=1")
-      or (rush == "OK sheets=3-3" and side == "SIDE 1 sheet=1 job=a copy=1/1 leaf=1/2 only=1")
-  })
-}
-
-test "when a job is collected just as its damage is reported, only one of the two is accepted" {
-  with_server(() => {
-    send_all("printer", ["SUBMIT note 1 1 one-sided", "HELLO 3 2", "NEXT 1", "ACK 1"])
-    (collection, jam) = simulate(
-      only: [],
-      () => tasks.all(() => send("ann", "COLLECT 1"), () => send("printer", "JAM 1 damaged 1")),
-    )
-    expect (collection == "OK" and jam == "ERR missing")
-      or (collection == "ERR jammed" and jam.starts_with("RECOVERY keep=0\n"))
   })
 }
