@@ -125,6 +125,26 @@ test "a set that's cut short has no staple, and for jams it ends where it was cu
   })
 }
 
+test "a booklet that's cut short keeps its layout" {
+  with_server(() => {
+    send_all("ann", ["SUBMIT z 12 2 booklet stapled", "SUBMIT n 1 1 one-sided"])
+    send_all("printer", ["HELLO 4 2", "NEXT 1"])
+    play(
+      "printer",
+      """
+        > CANCEL z now
+        OK sheets=1-1
+        > SHEET 1
+        SHEET sheet=1 job=z copy=1/2 leaf=1/3 front=12,1 back=2,11
+        > NEXT 2
+        SIDE 2 sheet=1 job=z copy=1/2 leaf=1/3 back=2,11
+        > NEXT 3
+        SIDE 3 sheet=2 job=n copy=1/1 leaf=1/1 only=1
+        """,
+    )
+  })
+}
+
 test "a cancel during a jam doesn't change its instructions" {
   with_server(() => {
     send_all("printer", ["SUBMIT a 2 3 one-sided stapled", "SUBMIT b 1 1 one-sided", "HELLO 4 2"])
@@ -184,5 +204,16 @@ test "a SUBMIT can still be repeated after a cancel that took nothing" {
     expect send("A", "CANCEL a") == "OK sheets=1-3"
     expect send("A", "JOB a") == "JOB a 3 1 one-sided sheets=1-3 printing"
     expect send("A", "SUBMIT a 3 1 one-sided") == "OK sheets=1-3"
+  })
+}
+
+test "a canceled job is still canceled after a kill" {
+  with_server(() => {
+    send_all("A", ["SUBMIT b 2 3 one-sided", "HELLO 4 2", "NEXT 1", "CANCEL b", "JAM 0"])
+    kill()
+    start([])
+    expect send("B", "SUBMIT b 2 3 one-sided") == "ERR canceled"
+    expect send("B", "SUBMIT b 2 3 one-sided stapled") == "ERR exists"
+    expect send("B", "JOB b") == "JOB b 2 3 one-sided sheets=1-2 printing canceled"
   })
 }

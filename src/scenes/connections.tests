@@ -5,6 +5,8 @@ import ../main { connect, play, send, send_all, take_sides, with_server }
 
 with scenarios
 
+const empty_status = "STATUS running collected=0 stacked=0 fed=0 requested=0 next=1 shape=1,1"
+
 // ## Lines and closing
 
 test "a line that isn't a command closes the connection, and the lines after it aren't run" {
@@ -15,6 +17,25 @@ test "a line that isn't a command closes the connection, and the lines after it 
     expect reply.is_closed()
     expect send("ann", "SUBMIT note 0 1 one-sided") == "ERR bad"
     expect send("ann", "SUBMIT note 1 1 one-sided") == "OK sheets=1-1"
+  })
+}
+
+test "a line can have 256 bytes or end with a carriage return, but 257 close the connection" {
+  with_server(() => {
+    expect send("A", "STATUS".pad_end(256)) == empty_status
+    expect send("A", "STATUS\r") == empty_status
+    reply = write_bytes("A", "{"STATUS".pad_end(257)}\n", 1s)
+    expect reply.bytes() == "ERR unknown\n"
+    expect reply.is_closed()
+  })
+}
+
+test "a known word with wrong arguments is refused, and the connection stays open" {
+  with_server(() => {
+    for word in ["STATUS", "RECOVERY", "CLEARED"] { expect send("A", "{word} x") == "ERR bad" }
+    for word in ["COLLECT", "SHEET", "JAM", "ACK"] { expect send("A", word) == "ERR bad" }
+    for word in ["COLLECT", "NEXT"] { expect send("A", "{word} 0") == "ERR bad" }
+    expect send("A", "STATUS") == empty_status
   })
 }
 
@@ -230,5 +251,16 @@ test "one jam's instructions don't count for another that looks the same" {
     expect send("B", "CLEARED") == "ERR unread"
     expect send("B", "STATUS")
       == "STATUS jammed collected=0 stacked=0 fed=1 requested=1 next=2 shape=4,2"
+  })
+}
+
+test "a HELLO that's refused doesn't cost a connection its instructions" {
+  with_server(() => {
+    send_all("A", ["SUBMIT a 1 1 one-sided", "HELLO 4 2", "NEXT 1", "JAM 0"])
+    send_all("B", ["HELLO 4 2", "RECOVERY"])
+    expect send("B", "HELLO 8 3") == "ERR jammed"
+    expect send("B", "HELLO 2 3") == "ERR bad"
+    expect send("B", "SUBMIT b 1 1 one-sided") == "OK sheets=2-2"
+    expect send("B", "CLEARED") == "OK"
   })
 }

@@ -186,3 +186,25 @@ test "damage can be reported in a finished job, until that job is collected" {
     )
   })
 }
+
+test "once the tray is emptied, a jam's top is the last sheet that was collected" {
+  with_server(() => {
+    send_all("printer", ["SUBMIT a 2 1 one-sided", "SUBMIT b 2 1 two-sided", "HELLO 4 2"])
+    take_sides("printer", 3)
+    send_all("printer", ["ACK 2", "COLLECT 2"])
+    play(
+      "printer",
+      """
+        > JAM 0
+        ERR impossible
+        > JAM 2
+        RECOVERY keep=2
+        DISCARD path sheets=3-3 one-side
+        RESEND sheets=3-3
+        SIDE 1 sheet=3 job=b copy=1/1 leaf=1/1 front=1
+        SIDE 2 sheet=3 job=b copy=1/1 leaf=1/1 back=2
+        END
+        """,
+    )
+  })
+}

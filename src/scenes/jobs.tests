@@ -1,6 +1,6 @@
 // Submitting jobs, and looking at them and their sheets.
 import server/scenarios { power_loss, start }
-import ../main { play, send, with_server }
+import ../main { play, send, send_all, with_server }
 
 with scenarios
 
@@ -64,4 +64,25 @@ test "the queue is listed in the order of the tray, from any sheet on" {
         """,
     )
   )
+}
+
+test "a job's name can look like one of the protocol's words" {
+  with_server(() => {
+    send_all("ann", ["SUBMIT now 1 1 one-sided", "SUBMIT END 2 1 one-sided"])
+    play(
+      "ann",
+      """
+        > SUBMIT end 3 1 one-sided
+        OK sheets=4-6
+        > RUSH end
+        OK sheets=1-3
+        > CANCEL now now
+        OK removed
+        > JOBS
+        JOB end 3 1 one-sided sheets=1-3 queued
+        JOB END 2 1 one-sided sheets=4-5 queued
+        END
+        """,
+    )
+  })
 }

@@ -1,6 +1,6 @@
 // The sides that the printer takes, when nothing jams.
 import server/scenarios
-import ../main { play, with_server }
+import ../main { play, send_all, with_server }
 
 with scenarios
 
@@ -50,4 +50,30 @@ test "the printer takes interleaved sides, across jobs, and no more than it hold
         """,
     )
   )
+}
+
+test "steps go on across a change of shape" {
+  with_server(() => {
+    send_all("ann", ["SUBMIT a 2 1 two-sided", "SUBMIT b 6 1 two-sided"])
+    send_all("printer", ["HELLO 1 1", "NEXT 1", "NEXT 2"])
+    play(
+      "printer",
+      """
+        > HELLO 3 3
+        ERR busy
+        > ACK 1
+        OK
+        > HELLO 3 3
+        STATUS running collected=0 stacked=1 fed=1 requested=4 next=3 shape=3,3
+        > NEXT 3
+        SIDE 3 sheet=2 job=b copy=1/1 leaf=1/3 front=1
+        > NEXT 4
+        SIDE 4 sheet=3 job=b copy=1/1 leaf=2/3 front=3
+        > NEXT 5
+        SIDE 5 sheet=4 job=b copy=1/1 leaf=3/3 front=5
+        > NEXT 6
+        SIDE 6 sheet=2 job=b copy=1/1 leaf=1/3 back=2
+        """,
+    )
+  })
 }
