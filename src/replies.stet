@@ -5,6 +5,7 @@ import ./order { turn_of }
 import ./path { Side }
 import ./printer { Step }
 import ./refusal { Refusal }
+import ./restart
 import ./specs { is_valid, owed }
 import ./state { State }
 
@@ -82,7 +83,7 @@ fn restart_lines(state: State) -> List<Text> {
     }
   }
 
-  sequence = state.restart_sequence(max_listed_sides + 1)
+  sequence = restart.sequence(state, max_listed_sides + 1)
   var lines = List<Text>()
   for at, resent in sequence.first_items(max_listed_sides) {
     invariant lines.size == at and every done in 0..at {

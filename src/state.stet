@@ -3,12 +3,11 @@ import server/saved_state
 import server/store
 import ./imprint { Imprint }
 import ./job { Job, Name, SheetNumber, Stop, Ticket }
-import ./order { turn_of }
 import ./path { Path, Side, Upcoming }
 import ./printer { Printer }
 import ./queue
 import ./refusal { Refusal }
-import ./specs { describes, is_two_sided, is_valid, is_wanted, kinds, owed, owed_on }
+import ./specs { describes, is_valid }
 
 const max_jobs = 10_000
 
@@ -538,51 +537,4 @@ fn State.move_back(edit self, first: Int, gap_start: Int, count: Size) {
     @jobs.remove(key)
     @jobs.insert(key + count, job.moved_to(job.first_sheet + count))
   }
-}
-
-// ## Jams
-
-// Returns the sides that redo the discards, up to `limit` of them, by a dry run of the restart.
-pub fn State.restart_sequence(self, limit: Size) -> List<Side> {
-  claim terminates
-  claim succeeds == (@printer.jam is not none)
-  claim if succeeds and is_valid(self) {
-    result.size == min(limit, owed(self).size)
-      and every at, side in result { turn_of(side) == owed(self)[at] and is_wanted(self, side) }
-  }
-
-  jam = @printer.jam else fail Refusal.running
-  var path = @printer.path, sides = List<Side>()
-  path.restart_after(jam.kept)
-  while path.printed < path.discarded and sides.size < limit {
-    decreases (limit - sides.size, path.printed - path.stacked)
-    invariant sides.size <= limit
-      and path.discarded == @printer.path.last_begun()
-      and jam.kept <= path.printed
-    invariant if is_valid(self) { owed(self) == sides.map(turn_of) + owed_on(self, path) }
-    invariant if is_valid(self) {
-      every side in sides { is_wanted(self, side) }
-    }
-
-    invariant if is_valid(self) {
-      every sheet in path.printed + 1..path.fed + 1 { is_two_sided(self, sheet) }
-    }
-
-    prove if path.fed < path.discarded {
-      kinds(self, path.fed, path.discarded)[1..] == kinds(self, path.fed + 1, path.discarded)
-    }
-
-    match path.take_side(@upcoming(path)) {
-      :side(side) => sides.push(side)
-      :wait => path.acknowledge(path.printed) catch _ {
-        panic("a printed sheet can be acknowledged")
-      }
-      :idle => {
-        prove not is_valid(self)  // So no request gets here.
-        panic("a discarded sheet has a job")
-      }
-    }
-  }
-
-  sides
 }
