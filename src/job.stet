@@ -113,13 +113,6 @@ pub fn Job.shortened(self, count: Size) -> Job? {
   Job { ..self, canceled: @canceled + count }
 }
 
-// This job, once `count` sheets before it have been canceled.
-pub fn Job.moved_up(self, count: Size) -> Job {
-  claim result.is_moved_from(self, count)
-
-  Job { ..self, first_sheet: @first_sheet - count }
-}
-
 pub spec fn Job.is_start_of(self, was: Job, count: Int) -> Bool {
   @ticket == was.ticket
     and @first_sheet == was.first_sheet
@@ -127,17 +120,17 @@ pub spec fn Job.is_start_of(self, was: Job, count: Int) -> Bool {
     and @canceled == was.canceled + count
 }
 
-pub spec fn Job.is_moved_from(self, was: Job, count: Int) -> Bool {
-  @ticket == was.ticket
-    and @first_sheet == was.first_sheet - count
-    and @last_sheet() == was.last_sheet() - count
-    and @canceled == was.canceled
-}
-
-// ## Rushing
+// ## Moving
 
 pub fn Job.moved_to(self, first_sheet: SheetNumber) -> Job {
   claim result.is_moved_from(self, @first_sheet - first_sheet)
 
   Job { ..self, first_sheet }
+}
+
+pub spec fn Job.is_moved_from(self, was: Job, count: Int) -> Bool {
+  @ticket == was.ticket
+    and @first_sheet == was.first_sheet - count
+    and @last_sheet() == was.last_sheet() - count
+    and @canceled == was.canceled
 }

@@ -51,7 +51,7 @@ pub proof fn each_sheet_has_a_job(
   }
 }
 
-// ## Canceling
+// ## Moving jobs
 
 // There's a job now just if there was one, and it has moved up by `count` sheets, or back if that's
 // negative.
@@ -62,6 +62,34 @@ pub spec fn has_moved(was: Job?, now: Job?, count: Int) -> Bool {
     else => false
   }
 }
+
+// No job ends on the sheets that those from `first` to `last` would move over.
+pub spec fn has_room_to_shift(jobs: SpecMap<Int, Job>, first: Int, last: Int, offset: Int) -> Bool {
+  every key: Int {
+    if first + offset <= key < first or last < key <= last + offset { jobs.get(key) is none }
+  }
+}
+
+// The jobs that ended on sheets `first` to `last` have moved by `offset`, and that's all.
+pub spec fn is_shifted(
+  before: SpecMap<Int, Job>,
+  after: SpecMap<Int, Job>,
+  first: Int,
+  last: Int,
+  offset: Int,
+) -> Bool {
+  every key: Int {
+    if first <= key - offset <= last {
+      has_moved(before.get(key - offset), after.get(key), -offset)
+    } else if first <= key <= last {
+      after.get(key) is none
+    } else {
+      after.get(key) == before.get(key)
+    }
+  }
+}
+
+// ## Canceling
 
 // `job` has lost its last `count` sheets, the jobs after it have moved up, and that's all.
 pub spec fn is_cut(
@@ -111,25 +139,6 @@ pub spec fn is_first_start(
     if jobs.get(key) is some(job) {
       (job.first_sheet > begun) == (job.first_sheet >= place)
         and (job.first_sheet >= place) == (key >= place)
-    }
-  }
-}
-
-// The jobs that ended from sheet `first` on, and before the gap, have moved back into it.
-pub spec fn is_moved_back(
-  before: SpecMap<Int, Job>,
-  after: SpecMap<Int, Job>,
-  first: Int,
-  gap_start: Int,
-  count: Int,
-) -> Bool {
-  every key: Int {
-    if key < first or key >= gap_start + count {
-      after.get(key) == before.get(key)
-    } else if key < first + count {
-      after.get(key) is none
-    } else {
-      has_moved(before.get(key - count), after.get(key), -count)
     }
   }
 }

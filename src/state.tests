@@ -81,7 +81,8 @@ test "a cancel can't take a sheet that was begun, even one that a jam discarded"
     left = state.job_of(3)?.shortened(count)
     state.jobs.remove(3)
     if left is some(rest) { state.jobs.insert(rest.last_sheet(), rest) }
-    state.move_up(3, count)
+    state.shift_jobs(4, 6, offset: -count)
+    state.requested -= count
   })
 }
 
@@ -103,7 +104,7 @@ test "a rush can't pass a sheet that was begun, even one that a jam discarded" {
   place = each<SheetNumber>(1, 4)
   expect (place == 4) == is_allowed_from(partly_begun(), state => {
     state.jobs.remove(6)
-    state.move_back(place, 6, 1)
+    state.shift_jobs(place, 5, offset: 1)
     state.jobs.insert(place, Job { ticket: one_sheet("c"), first_sheet: place })
   })
 }

@@ -65,7 +65,8 @@ pub fn State.cancel(edit self, name: Name, stop: Stop) -> Job? {
   left = job.shortened(count)
   @jobs.remove(job.last_sheet())
   if left is some(rest) { @jobs.insert(rest.last_sheet(), rest) }
-  @move_up(job.last_sheet(), count)
+  @shift_jobs(job.last_sheet() + 1, @requested, offset: -count)
+  @requested -= count
 
   // Without this step, the prover needs its longer search.
   prove if was_in_line { @has_jobs_in_line() } by {

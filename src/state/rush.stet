@@ -42,7 +42,7 @@ pub fn State.rush(edit self, name: Name) -> Job {
 
   rushed = job.moved_to(place)
   @jobs.remove(job.last_sheet())
-  @move_back(place, job.first_sheet, job.sheet_count())
+  @shift_jobs(place, job.first_sheet - 1, offset: job.sheet_count())
   @jobs.insert(rushed.last_sheet(), rushed)
   prove if was_valid {
     queue.is_rushed((old @jobs).contents(), @jobs.contents(), job, place)
