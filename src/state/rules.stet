@@ -34,6 +34,23 @@ pub State is saved_state.Stored {
   }
 }
 
+// ## Edits to the jobs
+
+type Change = submit_or_collect | cancel | rush
+
+// The rules see the spool before and after a change, and not its request. But the counters tell the
+// requests apart: only a cancel lowers `requested`, a submit raises it, a collection raises
+// `collected`, and only a rush edits jobs and leaves both alone. `commands.run` claims that no
+// request is refused because it's taken for another.
+//
+// This only picks a test, and allows nothing by itself. If a faulty change is taken for a cancel or
+// a rush, each row that it edits still has to fit one.
+fn change_between(before: State, after: State) -> Change {
+  if after.requested < before.requested { return :cancel }
+  if after.requested == before.requested and after.collected == before.collected { return :rush }
+  :submit_or_collect
+}
+
 // Whether a submit, a collection, a cancel or a rush could have changed this row of the jobs.
 pub fn is_allowed_edit(
   before: State,
@@ -42,15 +59,20 @@ pub fn is_allowed_edit(
   old_job: Job?,
   new_job: Job?,
 ) -> Bool {
-  match (old_job, new_job) {
-    _ if after.requested < before.requested => fits_a_cancel(before, after, key)
-    _ if after.requested == before.requested and after.collected == before.collected =>
-      fits_a_rush(before, after, key)
-    (none, some(job)) =>
-      job.first_sheet == before.requested + 1 and job.last_sheet() == key and key == after.requested
-    (some(_), none) => key <= after.collected
-    else => false
+  match change_between(before, after) {
+    :submit_or_collect => match (old_job, new_job) {
+      (none, some(job)) => fits_a_submit(before, after, key, job)
+      (some(_), none) => key <= after.collected
+      else => false
+    }
+    :cancel => fits_a_cancel(before, after, key)
+    :rush => fits_a_rush(before, after, key)
   }
+}
+
+// Whether a submit could have added this row. The job has just the sheets that `requested` rose by.
+fn fits_a_submit(before: State, after: State, key: Int, job: Job) -> Bool {
+  job.first_sheet == before.requested + 1 and job.last_sheet() == key and key == after.requested
 }
 
 // Whether a cancel could have changed this row. Each job that it touches ends sooner by as many
@@ -90,6 +112,19 @@ fn fits_a_rush(before: State, after: State, key: Int) -> Bool {
   key == job.last_sheet() and after.has_no_gap_before(job) and before.has_at_any_place(job, begun)
 }
 
+// The spool has the same job, though maybe on other sheets. Neither place has a begun sheet.
+fn State.has_at_any_place(self, job: Job, begun: Size) -> Bool {
+  @job_named(job.ticket.name) is some(own)
+    and own.ticket == job.ticket
+    and own.canceled == job.canceled
+    and begun < min(own.first_sheet, job.first_sheet)
+}
+
+fn State.has_no_gap_before(self, job: Job) -> Bool {
+  job.first_sheet - 1 == @collected or @jobs.has(job.first_sheet - 1)
+}
+
+// Every row that a rush edits passes `fits_a_rush`.
 proof fn a_rush_fits(before: State, after: State, job: Job, place: Int, key: Int) {
   require before.has_jobs_in_line() and after.has_jobs_in_line()
   require queue.is_first_start(
@@ -115,16 +150,4 @@ proof fn a_rush_fits(before: State, after: State, job: Job, place: Int, key: Int
 
     prove if job.first_sheet <= key < job.last_sheet() { before.jobs.row(key) is none }
   }
-}
-
-// The spool has the same job, though maybe on other sheets. Neither place has a begun sheet.
-fn State.has_at_any_place(self, job: Job, begun: Size) -> Bool {
-  @job_named(job.ticket.name) is some(own)
-    and own.ticket == job.ticket
-    and own.canceled == job.canceled
-    and begun < min(own.first_sheet, job.first_sheet)
-}
-
-fn State.has_no_gap_before(self, job: Job) -> Bool {
-  job.first_sheet - 1 == @collected or @jobs.has(job.first_sheet - 1)
 }
