@@ -83,6 +83,20 @@ pub spec fn Job.should_end_at(self, end: Int, begun: Int, stop: Stop) -> Bool {
   end == min(@sheet_at(set + 1, 1) - 1, @last_sheet())
 }
 
+// `rest` is this job without its last `lost` sheets. None of those was begun, and it ends where it
+// should.
+pub spec fn Job.is_stopped_as(self, rest: Job?, lost: Int, begun: Int, stop: Stop) -> Bool {
+  end = @last_sheet() - lost
+  @should_end_at(end, begun, stop) and (lost == 0 or end >= begun) and match rest {
+    some(job) => job.is_start_of(self, lost)
+    none => end < @first_sheet
+  }
+}
+
+pub spec fn Job.has_only_whole_copies(self) -> Bool {
+  (@last_sheet() + 1 - @first_sheet) % @ticket.sheets_per_set() == 0
+}
+
 // How many sheets a cancel takes from this job's end, if the sheets up to `begun` are begun.
 pub fn Job.sheets_to_cancel(self, begun: Size, stop: Stop) -> Size {
   spec end = @last_sheet() - result

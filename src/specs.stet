@@ -1,7 +1,9 @@
 // What's true of the whole spool between requests. These are only for claims.
+import ./job { Job }
 import ./order { interleaved, Turn }
 import ./paper { is_tracked, Paper }
 import ./path { Path, Shape, Side }
+import ./queue
 import ./recovery { Report }
 import ./state { State }
 
@@ -22,6 +24,21 @@ pub spec fn is_two_sided(state: State, sheet: Int) -> Bool {
 // A job has this sheet, and its layout has this face.
 pub spec fn is_wanted(state: State, side: Side) -> Bool {
   state.owner(side.sheet) is some(job) and (side.face is :only) == (job.ticket.layout is :one_sided)
+}
+
+// `job` has shrunk to `rest`, by as many sheets as `requested` fell. Each sheet before it has the
+// same job as it had, and those after it have moved up.
+pub spec fn closes_up_behind(before: State, after: State, job: Job, rest: Job?) -> Bool {
+  lost = before.requested - after.requested
+  every sheet: Int {
+    if sheet < job.first_sheet {
+      after.owner(sheet) == before.owner(sheet)
+    } else if sheet <= job.last_sheet() - lost {
+      after.owner(sheet) == rest
+    } else {
+      queue.has_moved(before.owner(sheet + lost), after.owner(sheet), lost)
+    }
+  }
 }
 
 // ## What the spool was told

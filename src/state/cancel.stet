@@ -5,57 +5,37 @@ part of state
 pub fn State.cancel(edit self, name: Name, stop: Stop) -> Job? {
   spec was_in_line = (old self).has_jobs_in_line()
   spec named = (old self).job_named(name)
+  spec begun = (old self).printer.path.last_begun()
+
+  // **Refusals.** Any job can be canceled, and a cancel that takes no sheet changes nothing.
   claim if named is none { fails :missing } else { succeeds }
-  claim identical(@printer, old @printer) and @collected == old @collected
   claim if fails or @requested >= old @requested { identical(self, old self) }
-  claim if was_in_line { @has_jobs_in_line() }
 
-  // The job ends where its owner wants, and `requested` falls to match.
+  // **The job** ends where its owner wants, and `requested` falls to match.
   claim if succeeds and named is some(job) {
-    lost = old @requested - @requested
-    end = job.last_sheet() - lost
-    job.should_end_at(end, @printer.path.last_begun(), stop)
-      and (lost == 0 or end >= @printer.path.last_begun())
-      and match result {
-        some(rest) => rest.is_start_of(job, lost)
-        none => end < job.first_sheet
-      }
+    job.is_stopped_as(result, lost: old @requested - @requested, begun, stop)
   }
 
-  claim if was_in_line and named is some(job) and @requested < old @requested {
-    queue.is_cut((old @jobs).contents(), @jobs.contents(), job, old @requested - @requested)
-  }
-
-  claim if was_in_line and @printer.path.last_begun() <= old @requested {
-    @printer.path.last_begun() <= @requested and specs.keeps_what_is_begun(old self, self)
-  }
-
-  claim if was_in_line and @requested < old @requested {
-    every key: Int {
-      if @jobs.row(key) != (old @jobs).row(key) { fits_a_cancel(old self, self, key) }
-    }
+  // **Whole copies.** Without `now`, a job that loses any sheets is left with no part of a copy.
+  claim if succeeds and stop is :after_copy and @requested < old @requested {
+    if result is some(rest) { rest.has_only_whole_copies() }
   }
 
   // **Other jobs.** Earlier jobs stay as they are, and later ones move up with all their sheets.
   claim if was_in_line and succeeds and named is some(job) {
-    lost = old @requested - @requested
-    every sheet: Int {
-      if sheet < job.first_sheet {
-        @owner(sheet) == (old self).owner(sheet)
-      } else if sheet <= job.last_sheet() - lost {
-        @owner(sheet) == result
-      } else {
-        queue.has_moved((old self).owner(sheet + lost), @owner(sheet), lost)
-      }
-    }
+    specs.closes_up_behind(old self, self, job, result)
   }
 
-  // **Whole copies.** Without `now`, a job that loses any sheets is left with no part of a copy.
-  claim if succeeds
-      and stop is :after_copy
-      and @requested < old @requested
-      and result is some(rest) {
-    (rest.last_sheet() + 1 - rest.first_sheet) % rest.ticket.sheets_per_set() == 0
+  // **Begun sheets** stay as they are, and so do the printer and the tray.
+  claim identical(@printer, old @printer) and @collected == old @collected
+  claim if was_in_line and begun <= old @requested {
+    begun <= @requested and specs.keeps_what_is_begun(old self, self)
+  }
+
+  // The user's promises end here. These two are for the proof of the saved spool's rules.
+  claim if was_in_line { @has_jobs_in_line() }
+  claim if was_in_line and named is some(job) and @requested < old @requested {
+    has_rows_of_a_cancel(old self, self, job)
   }
 
   job = @job_named(name) else fail Refusal.missing
@@ -81,4 +61,12 @@ pub fn State.cancel(edit self, name: Name, stop: Stop) -> Job? {
   }
 
   left
+}
+
+// `job` has been cut by as many sheets as `requested` fell, and the rules allow each edited row.
+spec fn has_rows_of_a_cancel(before: State, after: State, job: Job) -> Bool {
+  lost = before.requested - after.requested
+  queue.is_cut(before.jobs.contents(), after.jobs.contents(), job, lost) and every key: Int {
+    if after.jobs.row(key) != before.jobs.row(key) { fits_a_cancel(before, after, key) }
+  }
 }

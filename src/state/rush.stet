@@ -6,16 +6,14 @@ pub fn State.rush(edit self, name: Name) -> Job {
   spec was_valid = is_valid(old self)
   spec named = (old self).job_named(name)
   spec begun = (old self).printer.path.last_begun()
+
+  // **Refusals.** Any queued job can be rushed, and a rush that doesn't move it changes nothing.
   claim match named {
     some(job) => if job.first_sheet <= begun { fails :busy } else { succeeds }
     none => fails :missing
   }
 
-  claim identical(@printer, old @printer)
-  claim @collected == old @collected and @requested == old @requested
   claim if fails or named == result { identical(self, old self) }
-  claim if was_valid { @has_jobs_in_line() }
-  claim if was_valid { specs.keeps_what_is_begun(old self, self) }
 
   // **The place.** It follows the last job that has begun, or else goes to the front. Unless
   // discards are waiting to be begun again, that's the job with sheet `fed`.
@@ -29,6 +27,13 @@ pub fn State.rush(edit self, name: Name) -> Job {
       and queue.is_rushed((old @jobs).contents(), @jobs.contents(), job, result.first_sheet)
   }
 
+  // **Begun sheets** stay as they are, and so do the printer and the counters.
+  claim identical(@printer, old @printer)
+  claim @collected == old @collected and @requested == old @requested
+  claim if was_valid { specs.keeps_what_is_begun(old self, self) }
+
+  // The user's promises end here. These two are for the proof of the saved spool's rules.
+  claim if was_valid { @has_jobs_in_line() }
   claim if was_valid {
     every key: Int {
       if @jobs.row(key) != (old @jobs).row(key) { fits_a_rush(old self, self, key) }

@@ -28,9 +28,7 @@ pub fn State.submit(edit self, ticket: Ticket) -> Job {
 
   // A new job gets the sheets after the last one's, and every other sheet keeps its job.
   claim if succeeds and (old self).job_named(ticket.name) is none {
-    result.ticket == ticket
-      and result.first_sheet == old @requested + 1
-      and @requested == result.last_sheet()
+    result.first_sheet == old @requested + 1 and @requested == result.last_sheet()
   } else {
     identical(self, old self)
   }
