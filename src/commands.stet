@@ -79,37 +79,24 @@ pub fn run(edit state: State, command: Command) -> Text {
     }
   }
 
-  match command {
+  reply = match command {
     :submit(ticket) => replies.queued(state.submit(ticket))
     :collect(sheet) => {
       state.collect(sheet)
       "OK"
     }
-    :cancel(name, stop) => {
-      left = state.cancel(name, stop)
-      prove if is_valid(old state) {
-        is_valid(state)
-          and keeps_the_pile(old state, state)
-          and keeps_the_sequence(old state, state)
-      } by {
-        specs.only_begun_sheets_matter(old state, state)
-      }
-
-      replies.canceled(left)
-    }
-    :rush(name) => {
-      rushed = state.rush(name)
-      prove if is_valid(old state) {
-        is_valid(state)
-          and keeps_the_pile(old state, state)
-          and keeps_the_sequence(old state, state)
-      } by {
-        specs.only_begun_sheets_matter(old state, state)
-      }
-
-      replies.queued(rushed)
-    }
+    :cancel(name, stop) => replies.canceled(state.cancel(name, stop))
+    :rush(name) => replies.queued(state.rush(name))
   }
+
+  // The commands that move jobs leave every begun sheet where it was.
+  prove if is_valid(old state) and command is :cancel(_, _) | :rush(_) {
+    is_valid(state) and keeps_the_pile(old state, state) and keeps_the_sequence(old state, state)
+  } by {
+    specs.only_begun_sheets_matter(old state, state)
+  }
+
+  reply
 }
 
 pub fn call_in(edit state: State, connection: Size, shape: Shape) -> Text {
