@@ -18,10 +18,11 @@ type Lobby {
 fn Lobby.add(edit self, key: net.ConnKey) {
   @last_number += 1
   @waiting[key] = @last_number
-  if @last_number % arrivals_per_sweep == 0 {
-    @waiting.retain((other, _) => other.id() is not none)
-  }
+  if @last_number % arrivals_per_sweep == 0 { @waiting.retain((other, _) => is_open(other)) }
 }
+
+// A key also has no id on another core, but this server runs on just one.
+fn is_open(key: net.ConnKey) -> Bool { key.id() is not none }
 
 fn Lobby.admit(edit self, key: net.ConnKey) -> Size? { @waiting.swap_remove(key) }
 

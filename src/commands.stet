@@ -9,6 +9,7 @@ import ./protocol { Command, PrinterCommand }
 import ./recovery { Report }
 import ./refusal { Refusal }
 import ./replies
+import ./session { Session }
 import ./specs {
   describes, is_valid, is_wanted, keeps_the_pile, keeps_the_sequence, keeps_what_is_begun, owed,
   Told, told, unsent,
@@ -99,39 +100,35 @@ pub fn run(edit state: State, command: Command) -> Text {
   reply
 }
 
-pub fn call_in(edit state: State, connection: Size, shape: Shape) -> Text {
+pub fn call_in(edit state: State, session: Session, shape: Shape) -> Text {
   claim if is_valid(old state) { is_valid(state) and keeps_the_pile(old state, state) }
   claim if is_valid(old state) { keeps_the_sequence(old state, state) }
 
   // A printer can always call in as it was, even during a jam, but never on an older connection.
   spec path = old state.printer.path
   spec is_empty = old state.printer.jam is none and path.stacked >= max(path.fed, path.discarded)
-  claim succeeds == (connection >= old state.printer.caller and (shape == path.shape or is_empty))
+  spec is_replaced = session.connection_number < old state.printer.caller
+  claim succeeds == (not is_replaced and (shape == path.shape or is_empty))
   claim if succeeds {
-    told(state) == Told { ..told(old state), caller: connection, shape }
+    told(state) == Told { ..told(old state), caller: session.connection_number, shape }
   } else {
     identical(state, old state)
   }
 
-  state.printer.call_in(connection, shape)
+  state.printer.call_in(session.connection_number, shape)
   replies.status(state)
 }
 
-pub fn run_for_printer(
-  edit state: State,
-  connection: Size,
-  has_instructions: Bool,
-  command: PrinterCommand,
-) -> Text {
+pub fn run_for_printer(edit state: State, session: Session, command: PrinterCommand) -> Text {
   claim if is_valid(old state) { is_valid(state) }
 
   // **Unseen jams.** Whatever is sent without a jam's instructions, that jam stays as it is.
-  claim if old state.printer.jam is not none and not has_instructions {
+  claim if old state.printer.jam is not none and not session.has_instructions {
     identical(state, old state)
   }
 
   // The latest caller's commands go to the functions below, whose claims say the rest.
-  claim if connection != old state.printer.caller {
+  claim if session.connection_number != old state.printer.caller {
     fails :replaced and identical(state, old state)
   } else {
     match command {
@@ -143,9 +140,9 @@ pub fn run_for_printer(
       }
       :jam(report) => if succeeds { jam(_, report) returned result } else { jam(_, report) failed }
       :cleared => if succeeds {
-        cleared(_, has_instructions) returned result
+        cleared(_, session) returned result
       } else {
-        cleared(_, has_instructions) failed
+        cleared(_, session) failed
       }
     }
   }
@@ -161,13 +158,13 @@ pub fn run_for_printer(
   claim every cleared(left, _) returned _ { identical(left, state) }
 
   // An old connection may still have requests on their way, which mustn't mix with the new one's.
-  if connection != state.printer.caller { fail Refusal.replaced }
+  if session.connection_number != state.printer.caller { fail Refusal.replaced }
 
   match command {
     :next(step) => next(edit state, step)
     :acknowledge(sheet) => acknowledge(edit state, sheet)
     :jam(report) => jam(edit state, report)
-    :cleared => cleared(edit state, has_instructions)
+    :cleared => cleared(edit state, session)
   }
 }
 
@@ -294,11 +291,11 @@ fn jam(edit state: State, report: Report) -> Text {
   replies.recovery(state)
 }
 
-fn cleared(edit state: State, has_instructions: Bool) -> Text {
+fn cleared(edit state: State, session: Session) -> Text {
   spec before = old state.printer
   claim never panics
   claim if is_valid(old state) { is_valid(state) }
-  claim succeeds == if before.jam is none { before.steps == 0 } else { has_instructions }
+  claim succeeds == if before.jam is none { before.steps == 0 } else { session.has_instructions }
   claim if succeeds {
     told(state) == Told {
       ..told(old state),
@@ -325,6 +322,6 @@ fn cleared(edit state: State, has_instructions: Bool) -> Text {
   claim owed(state) == owed(old state)
   claim if succeeds { state.printer.jam is none and state.printer.steps == 0 }
 
-  state.printer.clear_jam(has_instructions)
+  state.printer.clear_jam(session.has_instructions)
   "OK"
 }

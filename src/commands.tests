@@ -57,27 +57,34 @@ type Room {
   taken: List<Text> = [],  // the SIDE lines since the last jam
   owed: Set<Int> = Set(),  // the sheets that were thrown away, and don't have all their sides again
   begun: Set<Int> = Set(),  // the sheets that NEXT has ever given a side of
-  connection: Size = 0,
+  session: Session = Session(0),
   step: Int = 1,
   acknowledged: Int = 0,
   collected: Int = 0,
 }
 
+// Hands a line to the spool as talk.stet would, with no network or disk. Each HELLO comes on a new
+// connection, which the printer stays on if it's accepted.
 fn Room.ask(edit self, line: Str) -> Text {
-  match protocol.parse(line) {
+  request = protocol.parse(line)
+  reply = match request {
     :command(command) => run(edit @state, command)
     :hello(shape) => {
-      reply = call_in(edit @state, @connection + 1, shape)
-      @connection += 1
-      reply
+      newer = Session(@session.connection_number + 1)
+      status = call_in(edit @state, newer, shape)
+      @session = newer
+      status
     }
-    :printer(command) => run_for_printer(edit @state, @connection, has_instructions: true, command)
+    :printer(command) => run_for_printer(edit @state, @session, command)
     :query(:status) => replies.status(@state)
-    :query(:sheet(number)) => replies.sheet(@state, number)
+    :query(:sheet(sheet)) => replies.sheet(@state, sheet)
     :query(:recovery) => replies.recovery(@state)
     :query(:job(name)) => replies.job(@state, name)
     :query(:jobs(from)) => replies.jobs(@state, from)
   }
+
+  @session.record_accepted(request)
+  reply
 }
 
 fn number_in(word: Str) -> Int {

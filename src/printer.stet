@@ -58,14 +58,14 @@ pub fn Printer.new() -> Printer {
   Printer {}
 }
 
-pub fn Printer.call_in(edit self, connection: Size, shape: Shape) {
+pub fn Printer.call_in(edit self, connection_number: Size, shape: Shape) {
   claim every pile: [Paper] {
     if is_tracked(pile, old @path) { is_tracked(pile, @path) }
   }
 
   // On its own connection or a newer one, a printer can always call in as it was, and in a new
   // shape once it has nothing left to finish.
-  claim if connection < old @caller {
+  claim if connection_number < old @caller {
     fails :replaced
   } else if shape == old @path.shape {
     succeeds
@@ -77,12 +77,16 @@ pub fn Printer.call_in(edit self, connection: Size, shape: Shape) {
     succeeds
   }
 
-  claim if succeeds { @path.shape == shape and @caller == connection } else { self == old self }
+  claim if succeeds {
+    @path.shape == shape and @caller == connection_number
+  } else {
+    self == old self
+  }
 
-  if connection < @caller { fail Refusal.replaced }
+  if connection_number < @caller { fail Refusal.replaced }
   if shape != @path.shape { @check_not_jammed() }
   @path.reshape(shape)
-  @caller = connection
+  @caller = connection_number
 }
 
 pub fn Printer.take_side(edit self, step: Step, upcoming: Upcoming) -> Offer {

@@ -10,7 +10,7 @@ fn half_printed() -> State {
   var state = State.new()
   _ = state.submit(one_sheet("a"))
   _ = state.submit(one_sheet("b"))
-  state.printer.call_in(connection: 1, Shape { capacity: 3, duplex: 1 })
+  state.printer.call_in(connection_number: 1, Shape { capacity: 3, duplex: 1 })
   _ = state.printer.take_side(1, :one_sided)
   state.printer.acknowledge(1)
   state
@@ -68,7 +68,7 @@ fn partly_begun() -> State {
   _ = state.submit(Ticket { ..one_sheet("a"), copies: 3 })
   _ = state.submit(Ticket { ..one_sheet("b"), copies: 2 })
   _ = state.submit(one_sheet("c"))
-  state.printer.call_in(connection: 1, Shape { capacity: 3, duplex: 1 })
+  state.printer.call_in(connection_number: 1, Shape { capacity: 3, duplex: 1 })
   for step in 1..=2 { _ = state.printer.take_side(step, :one_sided) }
   state.printer.report_jam(Report { top: 0, damaged: none }, state.job_of(1))
   state.printer.clear_jam(has_instructions: true)

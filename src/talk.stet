@@ -7,6 +7,7 @@ import ./commands
 import ./protocol { Request }
 import ./refusal { Refusal }
 import ./replies
+import ./session { Session }
 import ./state { database, State }
 
 const max_line_size = 256
@@ -19,25 +20,14 @@ pub const options: listener.Options = listener.Options {
   memory_per_connection: 512 << 10,  // for a long restart sequence
 }
 
-// What the server remembers about one connection. None of it is saved.
-type Session {
-  number: Size,  // This is higher for a connection that reached the server later.
-  has_called_in: Bool = false,
-
-  // It was given a jam's instructions since its last accepted HELLO or CLEARED. While it's the
-  // printer, nobody else can clear a jam, so they're the current one's. Comparing the instructions
-  // wouldn't do, since two jams can have the same ones.
-  has_instructions: Bool = false,
-}
-
-pub fn handle_connection(edit connection: listener.Connection, number: Size) {
+pub fn handle_connection(edit connection: listener.Connection, connection_number: Size) {
   // Each reply is handed to the network before another request is carried out, so it never waits
   // for a later request to be saved.
   claim before respond(_, _) {
     after listener.Connection.send returned _ { listener.Connection.flush returned _ }
   }
 
-  var session = Session { number }
+  var session = Session(connection_number)
   loop {
     connection.mark_idle()  // A shutdown doesn't wait for a connection that is between requests.
     line = connection.read_line(max_line_size)
@@ -60,7 +50,7 @@ pub fn handle_connection(edit connection: listener.Connection, number: Size) {
 
 fn respond(request: Request, edit session: Session) -> Text {
   claim if fails { session == old session }
-  claim session.number == old session.number
+  claim session.connection_number == old session.connection_number
   claim session.has_called_in == (old session.has_called_in or (succeeds and request is :hello(_)))
   claim if succeeds {
     session.has_instructions == match request {
@@ -71,41 +61,28 @@ fn respond(request: Request, edit session: Session) -> Text {
   }
 
   // The commands are told the truth about their connection.
-  claim before commands.call_in(_, number, _) { number == old session.number }
-  claim before commands.run_for_printer(_, number, has_instructions, _) {
-    old session == Session { number, has_called_in: true, has_instructions }
+  claim before commands.call_in(_, given, _) { given == old session }
+  claim before commands.run_for_printer(_, given, _) {
+    given == old session and given.has_called_in
   }
 
+  reply = carry_out(request, session)
+  session.record_accepted(request)
+  reply
+}
+
+fn carry_out(request: Request, session: Session) -> Text {
   match request {
     :query(:status) => replies.status(database.state())
-    :query(:sheet(number)) => replies.sheet(database.state(), number)
-    :query(:recovery) => {
-      reply = replies.recovery(database.state())
-      session.has_instructions = true
-      reply
-    }
+    :query(:sheet(sheet)) => replies.sheet(database.state(), sheet)
+    :query(:recovery) => replies.recovery(database.state())
     :query(:job(name)) => replies.job(database.state(), name)
     :query(:jobs(from)) => replies.jobs(database.state(), from)
     :command(command) => change(state => commands.run(edit state, command))
-    :hello(shape) => {
-      reply = change(state => commands.call_in(edit state, session.number, shape))
-      session.has_called_in = true
-      session.has_instructions = false
-      reply
-    }
+    :hello(shape) => change(state => commands.call_in(edit state, session, shape))
     :printer(command) => {
       if not session.has_called_in { fail Refusal.hello }
-      reply = change(
-        state => commands.run_for_printer(
-          edit state,
-          session.number,
-          session.has_instructions,
-          command,
-        )
-      )
-      if command is :jam(_) { session.has_instructions = true }
-      if command is :cleared { session.has_instructions = false }
-      reply
+      change(state => commands.run_for_printer(edit state, session, command))
     }
   }
 }
