@@ -43,7 +43,9 @@ pub fn run(edit state: State, command: Command) -> Text {
 
   claim State.submit.calls.size <= 1
   claim if succeeds and command is :submit(ticket) {
-    any State.submit(_, given) returned job { given == ticket and result == replies.queued(job) }
+    any State.submit(_, given) returned job {
+      given == ticket and result == replies.ok_with_sheets(job)
+    }
   }
 
   // A cancel gets the spool as it was, and nothing changes it afterwards.
@@ -63,7 +65,9 @@ pub fn run(edit state: State, command: Command) -> Text {
   // The same goes for a rush.
   claim if command is :rush(name) {
     if succeeds {
-      any State.rush(_, named) returned job { named == name and result == replies.queued(job) }
+      any State.rush(_, named) returned job {
+        named == name and result == replies.ok_with_sheets(job)
+      }
     }
   } else {
     State.rush never called
@@ -81,13 +85,13 @@ pub fn run(edit state: State, command: Command) -> Text {
   }
 
   reply = match command {
-    :submit(ticket) => replies.queued(state.submit(ticket))
+    :submit(ticket) => replies.ok_with_sheets(state.submit(ticket))
     :collect(sheet) => {
       state.collect(sheet)
       "OK"
     }
     :cancel(name, stop) => replies.canceled(state.cancel(name, stop))
-    :rush(name) => replies.queued(state.rush(name))
+    :rush(name) => replies.ok_with_sheets(state.rush(name))
   }
 
   // The commands that move jobs leave every begun sheet where it was.

@@ -301,7 +301,7 @@ fn Room.call_in(edit self, duplex: Int, capacity: Int) {
   @capacity = capacity
 }
 
-// How the reply to NEXT should begin. A sheet is begun whenever the loop lets it, and otherwise the
+// How the reply to NEXT should begin. A sheet is fed whenever the loop lets it, and otherwise the
 // oldest in the loop gets its back.
 fn Room.due(self) -> Text {
   in_loop = @inside.filter(sheet => not is_finished(sheet))

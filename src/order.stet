@@ -63,7 +63,7 @@ pub spec fn place_in_run(turn: Turn, first: Int, last: Int, duplex: Int) -> Int 
 }
 
 // **Interleaving.** From an empty loop, a run of `count` two-sided sheets is sent in that pattern,
-// and is finished before the one-sided sheet that ends it is begun.
+// and is finished before the one-sided sheet that ends it is fed.
 pub proof fn a_run_alternates(done: Int, count: Int, queue: [Bool], duplex: Int) {
   require begins_with_run(queue, count) and duplex >= 1
 

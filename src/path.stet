@@ -4,7 +4,10 @@
 // comes round for its back. No sheet overtakes another, so three counters say where each one is:
 //
 //     1 … stacked | … printed           | … fed                    | …
-//     in the tray | on its way there    | in the loop, with no back | not begun
+//     in the tray | on its way there    | in the loop, with no back | not fed
+//
+// A sheet is *fed* when its first side is sent, and has to be fed again if a jam discards it. It's
+// *begun* from the first time that it's fed, and stays so.
 import server/store
 import ./job { SheetNumber }
 import ./layout { Face }
@@ -20,11 +23,11 @@ pub data Shape { capacity: SheetCount, duplex: SheetCount } where duplex <= capa
 
 pub data Side { sheet: SheetNumber, face: Face }
 
-// What the queue has as the first sheet that isn't begun.
+// The next sheet to be fed. During a restart, that may be one that's already begun.
 pub type Upcoming = nothing | one_sided | two_sided
 
-// `queue` says whether each sheet that isn't begun is two-sided.
-pub spec fn Upcoming.begins(self, queue: [Bool]) -> Bool {
+// `queue` says whether each sheet that's still to be fed is two-sided.
+pub spec fn Upcoming.is_first_of(self, queue: [Bool]) -> Bool {
   match self {
     :nothing => queue.size == 0
     :one_sided => queue.size > 0 and not queue[0]
@@ -104,7 +107,7 @@ pub fn Path.take_side(edit self, upcoming: Upcoming) -> Offer {
   claim @stacked == old @stacked and @shape == old @shape and @discarded == old @discarded
   claim if result is not :side(_) { self == old self }
 
-  // Sheets are begun in order and finished in order, and only if they were asked for.
+  // Sheets are fed in order and finished in order, and only if they were asked for.
   claim if result is :side(side) {
     match side.face {
       :front => upcoming is :two_sided
@@ -125,7 +128,7 @@ pub fn Path.take_side(edit self, upcoming: Upcoming) -> Offer {
   spec is_ending_restart = old @printed < old @discarded and old @fed == old @discarded
   claim if result is :side(side) {
     every queue: [Bool] {
-      if (if is_ending_restart { queue.size == 0 } else { upcoming.begins(queue) }) {
+      if (if is_ending_restart { queue.size == 0 } else { upcoming.is_first_of(queue) }) {
         (old self).sides_for(queue) == [turn_of(side)] + @sides_for(queue[@fed - old @fed..])
       }
     }

@@ -1,4 +1,4 @@
-// How the queued jobs share out the sheets, for claims. A job's key is its last sheet.
+// How the spool's jobs share out the sheets, for claims. A job's key is its last sheet.
 import ./job { Job }
 
 // The jobs have the sheets after `collected` and up to `requested`, with no gap and no overlap.

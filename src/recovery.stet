@@ -96,7 +96,7 @@ pub fn plan(path: Path, report: Report, job: Job?) -> Recovery {
 
 // Lists the discards in the order of their sheets. There are never more than a few runs.
 pub fn Recovery.discards(self, path: Path) -> List<Discard> {
-  // **Discards.** Each sheet that was begun and isn't kept is listed once, and no other is.
+  // **Discards.** Each sheet that was fed and isn't kept is listed once, and no other is.
   claim every sheet: Int {
     result.count(run => run.first <= sheet <= run.last)
       == if @kept < sheet <= path.fed { 1 } else { 0 }

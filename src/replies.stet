@@ -15,9 +15,9 @@ const max_listed_sides = 1_000
 
 const max_listed_jobs = 1_000
 
-pub fn queued(job: Job) -> Text { "OK sheets={job.first_sheet}-{job.last_sheet()}" }
+pub fn ok_with_sheets(job: Job) -> Text { "OK sheets={job.first_sheet}-{job.last_sheet()}" }
 
-pub fn canceled(left: Job?) -> Text { queued(left else return "OK removed") }
+pub fn canceled(left: Job?) -> Text { ok_with_sheets(left else return "OK removed") }
 
 pub fn status(state: State) -> Text {
   path = state.printer.path

@@ -16,7 +16,7 @@ pub fn State.rush(edit self, name: Name) -> Job {
   claim if fails or named == result { identical(self, old self) }
 
   // **The place.** It follows the last job that has begun, or else goes to the front. Unless
-  // discards are waiting to be begun again, that's the job with sheet `fed`.
+  // discards are waiting to be fed again, that's the job with sheet `fed`.
   claim if was_valid and succeeds {
     result.first_sheet - 1 == ((old self).owner(begun)?.last_sheet() else @collected)
   }
