@@ -169,12 +169,15 @@ pub fn Printer.acknowledge(edit self, sheet: SheetNumber) {
   @sent.retain((_, side) => side.sheet > sheet)
 }
 
+// The last sheet that stays in the tray. It's acknowledged, and no current jam discards it.
+pub fn Printer.last_kept(self) -> Size { @jam?.kept else @path.stacked }
+
 pub type Progress = queued | printing | done
 
 // A job that was done is printing again as soon as a jam costs it a sheet.
 pub fn Printer.progress_of(self, job: Job) -> Progress {
   if job.first_sheet > @path.last_begun() { return :queued }
-  if job.last_sheet() <= (@jam?.kept else @path.stacked) { :done } else { :printing }
+  if job.last_sheet() <= @last_kept() { :done } else { :printing }
 }
 
 // ## Jams

@@ -17,11 +17,10 @@ pub State is saved_state.Stored {
     feeds_requested = path.fed <= after.requested
     tx.guard_rule("only a sheet that was asked for is fed", feeds_requested)
 
-    tray_stays = path.stacked >= (before.printer.jam?.kept else before.printer.path.stacked)
+    tray_stays = path.stacked >= before.printer.last_kept()
     tx.guard_rule("an acknowledged sheet is only redone after a jam", tray_stays)
 
-    collected_stays =
-      before.collected <= after.collected <= (after.printer.jam?.kept else path.stacked)
+    collected_stays = before.collected <= after.collected <= after.printer.last_kept()
     tx.guard_rule("a collected sheet was acknowledged, and is never redone", collected_stays)
 
     // Every change is proved to keep these, including any that's added later.
