@@ -16,35 +16,37 @@ pub fn parse(line: [u8]) -> Request {
   claim never panics
 
   words = (line.utf8() else fail Refusal.unknown).words().list()
-  if words.is_empty() or not is_command(words[0]) { fail Refusal.unknown }
-  parse_words(words) else fail Refusal.bad
+  if words.is_empty() { fail Refusal.unknown }
+  parse_command(words[0], words[1..]) else fail Refusal.bad
 }
 
-fn is_command(word: Str) -> Bool {
-  word is "STATUS" | "SHEET" | "RECOVERY" | "SUBMIT" | "COLLECT" | "HELLO" | "NEXT" | "ACK" | "JAM"
-    | "CLEARED" | "JOB" | "JOBS" | "CANCEL" | "RUSH"
-}
-
-fn parse_words(words: [Str]) -> Request? {
-  match words {
-    ["STATUS"] => :query(:status)
-    ["SHEET", sheet] => :query(:sheet(try parse_sheet(sheet)))
-    ["RECOVERY"] => :query(:recovery)
-    ["JOB", name] => :query(:job(try Name.of(name)))
-    ["JOBS"] => :query(:jobs(1))
-    ["JOBS", sheet] => :query(:jobs(try parse_sheet(sheet)))
-    ["SUBMIT", ..] => :command(:submit(try parse_ticket(words[1..])))
-    ["COLLECT", sheet] => :command(:collect(try parse_sheet(sheet)))
-    ["CANCEL", name] => :command(:cancel(try Name.of(name), :after_copy))
-    ["CANCEL", name, "now"] => :command(:cancel(try Name.of(name), :now))
-    ["RUSH", name] => :command(:rush(try Name.of(name)))
-    ["HELLO", capacity, duplex] => :hello(try parse_shape(capacity, duplex))
-    ["NEXT", step] => :printer(:next(try Step.of(try step.parse_digits(10))))
-    ["ACK", sheet] => :printer(:acknowledge(try parse_sheet(sheet)))
-    ["JAM", ..] => :printer(:jam(try parse_report(words[1..])))
-    ["CLEARED"] => :printer(:cleared)
-    else => none
+// Fails if `word` isn't a command, and returns none if its arguments are wrong.
+fn parse_command(word: Str, arguments: [Str]) -> Request? {
+  match word {
+    "STATUS" => if arguments.is_empty() { :query(:status) } else { none }
+    "SHEET" => :query(:sheet(try parse_sheet(try only_word(arguments))))
+    "RECOVERY" => if arguments.is_empty() { :query(:recovery) } else { none }
+    "JOB" => :query(:job(try Name.of(try only_word(arguments))))
+    "JOBS" => {
+      from = if arguments.is_empty() { 1 } else { try parse_sheet(try only_word(arguments)) }
+      :query(:jobs(from))
+    }
+    "SUBMIT" => :command(:submit(try parse_ticket(arguments)))
+    "COLLECT" => :command(:collect(try parse_sheet(try only_word(arguments))))
+    "CANCEL" => :command(try parse_cancel(arguments))
+    "RUSH" => :command(:rush(try Name.of(try only_word(arguments))))
+    "HELLO" => :hello(try parse_shape(arguments))
+    "NEXT" => :printer(:next(try parse_step(try only_word(arguments))))
+    "ACK" => :printer(:acknowledge(try parse_sheet(try only_word(arguments))))
+    "JAM" => :printer(:jam(try parse_report(arguments)))
+    "CLEARED" => if arguments.is_empty() { :printer(:cleared) } else { none }
+    else => fail Refusal.unknown
   }
+}
+
+fn only_word(arguments: [Str]) -> Str? {
+  [word] = arguments else return none
+  word
 }
 
 fn parse_ticket(arguments: [Str]) -> Ticket? {
@@ -64,7 +66,16 @@ fn parse_ticket(arguments: [Str]) -> Ticket? {
   }
 }
 
-fn parse_shape(capacity_word: Str, duplex_word: Str) -> Shape? {
+fn parse_cancel(arguments: [Str]) -> Command? {
+  match arguments {
+    [name] => :cancel(try Name.of(name), :after_copy)
+    [name, "now"] => :cancel(try Name.of(name), :now)
+    else => none
+  }
+}
+
+fn parse_shape(arguments: [Str]) -> Shape? {
+  [capacity_word, duplex_word] = arguments else return none
   capacity = try SheetCount.of(try capacity_word.parse_digits(10))
   duplex = try SheetCount.of(try duplex_word.parse_digits(10))
   if duplex <= capacity { Shape { capacity, duplex } } else { none }
@@ -82,3 +93,5 @@ fn parse_report(arguments: [Str]) -> Report? {
 }
 
 fn parse_sheet(word: Str) -> SheetNumber? { SheetNumber.of(try word.parse_digits(10)) }
+
+fn parse_step(word: Str) -> Step? { Step.of(try word.parse_digits(10)) }
