@@ -1,5 +1,6 @@
 // A job, and its place in the tray. Sheets are numbered from 1 across all jobs, in the order that
 // they belong in the tray. Once a sheet is begun, it keeps its number however often it's redone.
+import server/store
 import ./layout { Layout, PageCount }
 
 const max_copies = 100_000
@@ -30,8 +31,10 @@ pub fn Ticket.sheets_per_set(self) -> PageCount {
 pub data Job {
   ticket: Ticket,
   first_sheet: SheetNumber,
-  canceled: Size = 0,  // how many sheets have been taken from its end
-} where canceled < ticket.sheets_per_set() * ticket.copies
+  canceled_sheets: Size = 0,  // how many sheets have been taken from its end
+} where canceled_sheets < ticket.sheets_per_set() * ticket.copies
+
+pub Job is store.Row { canceled_sheets as "canceled" }
 
 // Each copy is whole before the next one begins.
 pub spec fn Job.sheet_at(self, set: Int, leaf: Int) -> Int {
@@ -39,10 +42,10 @@ pub spec fn Job.sheet_at(self, set: Int, leaf: Int) -> Int {
 }
 
 pub fn Job.last_sheet(self) -> Int {
-  claim result == @sheet_at(@ticket.copies, @ticket.sheets_per_set()) - @canceled
+  claim result == @sheet_at(@ticket.copies, @ticket.sheets_per_set()) - @canceled_sheets
   claim result >= @first_sheet
 
-  @first_sheet + @ticket.sheets_per_set() * @ticket.copies - 1 - @canceled
+  @first_sheet + @ticket.sheets_per_set() * @ticket.copies - 1 - @canceled_sheets
 }
 
 pub fn Job.sheet_count(self) -> Size { @last_sheet() - @first_sheet + 1 }
@@ -72,6 +75,8 @@ pub fn Job.position_of(self, sheet: SheetNumber) -> Position {
 
 // Where a cancel stops a job that has begun.
 pub type Stop = after_copy | now
+
+pub fn Job.is_canceled(self) -> Bool { @canceled_sheets > 0 }
 
 // Where the owner wants a canceled job to end. That's before its first sheet, if it's to be
 // removed.
@@ -124,14 +129,14 @@ pub fn Job.shortened(self, count: Size) -> Job? {
   claim if result is some(rest) { rest.is_start_of(self, count) }
 
   if @last_sheet() - count < @first_sheet { return none }
-  Job { ..self, canceled: @canceled + count }
+  Job { ..self, canceled_sheets: @canceled_sheets + count }
 }
 
 pub spec fn Job.is_start_of(self, was: Job, count: Int) -> Bool {
   @ticket == was.ticket
     and @first_sheet == was.first_sheet
     and @last_sheet() == was.last_sheet() - count
-    and @canceled == was.canceled + count
+    and @canceled_sheets == was.canceled_sheets + count
 }
 
 // ## Moving
@@ -146,5 +151,5 @@ pub spec fn Job.is_moved_from(self, was: Job, count: Int) -> Bool {
   @ticket == was.ticket
     and @first_sheet == was.first_sheet - count
     and @last_sheet() == was.last_sheet() - count
-    and @canceled == was.canceled
+    and @canceled_sheets == was.canceled_sheets
 }

@@ -44,7 +44,7 @@ fn job_line(state: State, listed: Job) -> Text {
   ticket = "{name} {pages} {copies} {layout.word}{if is_stapled { " stapled" } else { "" }}"
   sheets = "sheets={listed.first_sheet}-{listed.last_sheet()}"
   progress = state.printer.progress_of(listed)
-  "JOB {ticket} {sheets} {progress.name}{if listed.canceled > 0 { " canceled" } else { "" }}"
+  "JOB {ticket} {sheets} {progress.name}{if listed.is_canceled() { " canceled" } else { "" }}"
 }
 
 pub fn recovery(state: State) -> Text {

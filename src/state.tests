@@ -94,7 +94,7 @@ test "a cancel can't change another job, or cost it a sheet" {
       "changes" => _ = state.jobs.update(4, job => { job.ticket.layout = :booklet })
       "drops" => state.jobs.remove(4)
       "shortens" =>
-        _ = state.jobs.update(4, job => { job = Job { ..job, first_sheet: 4, canceled: 1 } })
+        _ = state.jobs.update(4, job => { job = Job { ..job, first_sheet: 4, canceled_sheets: 1 } })
       else => {}
     }
   })
@@ -116,7 +116,7 @@ test "a rush can't change a job that it passes, or cost it a sheet" {
     match slip {
       "changes" => _ = state.jobs.update(6, job => { job.ticket.is_stapled = true })
       "drops" => state.jobs.remove(6)
-      "shortens" => _ = state.jobs.update(6, job => { job.canceled = 1 })
+      "shortens" => _ = state.jobs.update(6, job => { job.canceled_sheets = 1 })
       "overlaps" => _ = state.jobs.update(6, job => { job.first_sheet = 4 })
       else => {}
     }

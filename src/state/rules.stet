@@ -115,7 +115,7 @@ fn fits_a_rush(before: State, after: State, key: Int) -> Bool {
 fn State.has_at_any_place(self, job: Job, begun: Size) -> Bool {
   @job_named(job.ticket.name) is some(own)
     and own.ticket == job.ticket
-    and own.canceled == job.canceled
+    and own.canceled_sheets == job.canceled_sheets
     and begun < min(own.first_sheet, job.first_sheet)
 }
 

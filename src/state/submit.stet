@@ -7,7 +7,7 @@ pub fn State.submit(edit self, ticket: Ticket) -> Job {
   claim match (old self).job_named(ticket.name) {
     some(existing) => if existing.ticket != ticket {
       fails :exists
-    } else if existing.canceled > 0 {
+    } else if existing.canceled_sheets > 0 {
       fails :canceled
     } else {
       succeeds and result == existing
@@ -43,7 +43,7 @@ pub fn State.submit(edit self, ticket: Ticket) -> Job {
 
   if @job_named(ticket.name) is some(existing) {
     if existing.ticket != ticket { fail Refusal.exists }
-    if existing.canceled > 0 { fail Refusal.canceled }
+    if existing.is_canceled() { fail Refusal.canceled }
     return existing
   }
 
