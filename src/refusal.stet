@@ -1,4 +1,5 @@
 // Why a request was refused. The client gets "ERR" and the case's name, and nothing has changed.
+// README.md lists these for users.
 pub type Refusal =
   | unknown  // There's no such command.
   | bad  // An argument is missing, malformed or out of range.
