@@ -257,9 +257,9 @@ Each change is also checked against these four, and isn't saved if that check fa
 - They cover requests that don't panic. Parsing a line, `ACK` and `CLEARED` are proved not to, and the two `panic` calls about a sheet with no job are proved to be out of reach. Other panics, such as a counter that passes 2^56 or a job that's missing while a cancel or a rush moves it, aren't ruled out.
 
 ## What's only tested
-Everything else is tested but not proved. That includes these:
+Nothing else is proved. In particular, only tests check these:
 - A request's text is read correctly, and handed to its command.
-- A reply's text is written correctly, apart from the words `IDLE`, `WAIT` and `MORE`, which are proved.
+- A reply's values are written out correctly. Of its text, only the words `IDLE`, `WAIT` and `MORE` are proved.
 - A recovery's lines are put together correctly, and `RESEND` names the right sheets.
 - `STATUS`, `SHEET`, `JOB` and `JOBS` give the right answers.
 - The printer's commands leave `queued` jobs in the same order, and every job gets finished in the end.
